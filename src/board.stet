@@ -9,21 +9,62 @@ pub type SheetState = waiting | drawing | finished | failed
 // How many attempts a sheet has had in this run, and when it may have the next.
 data Turn { attempts: Size, due: MonotonicTime }
 
+// The state of an edge or an export. It's `done` once its file is saved.
+pub type StepState = waiting | started | done
+
 pub type Board {
   pub readonly plan: Plan,
   pub readonly workers: Limit,
   pub readonly sheets: List<SheetState>,
+  pub readonly edges: List<StepState>,
+  pub readonly exports: List<StepState>,
   turns: List<Turn>,
   paused_until: MonotonicTime,
-} where sheets.size == plan.sheets.size, turns.size == sheets.size
+}
+  where sheets.size == plan.sheets.size,
+    edges.size == plan.edges.size,
+    exports.size == plan.exports.size,
+    turns.size == sheets.size
   // **The limit.** No more sheets are being drawn than there are workers.
   claim @sheets.count(state => state is :drawing) <= @workers
 
+  // **An edge** is stitched only from two finished sheets.
+  claim every index, edge in @plan.edges {
+    if @edges[index] is not :waiting {
+      @sheets[edge.first] is :finished and @sheets[edge.second] is :finished
+    }
+  }
+
+  // **An export** is written only after its sheets and the edges between them.
+  claim every index, export in @plan.exports {
+    if @exports[index] is not :waiting {
+      (every sheet in export.sheets { @sheets[sheet] is :finished })
+        and every edge in export.edges { @edges[edge] is :done }
+    }
+  }
+
+  // **Once.** Work is only handed out while it's waiting, and it never goes back to that.
+  claim every method {
+    (every index, state in old @sheets {
+      if state is :finished { @sheets[index] is :finished }
+    })
+      and (every index, state in old @edges {
+        if state is not :waiting { @edges[index] is not :waiting }
+      })
+      and every index, state in old @exports {
+        if state is not :waiting { @exports[index] is not :waiting }
+      }
+  }
+
 pub fn Board.new(take plan: Plan, workers: Limit, now: MonotonicTime) -> Board {
   sheets = List.filled(plan.sheets.size, SheetState.waiting)
+  edges = List.filled(plan.edges.size, StepState.waiting)
+  exports = List.filled(plan.exports.size, StepState.waiting)
   turns = List.filled(plan.sheets.size, Turn { attempts: 0, due: now })
-  Board { plan, workers, sheets, turns, paused_until: now }
+  Board { plan, workers, sheets, edges, exports, turns, paused_until: now }
 }
+
+// ## Renders
 
 // `attempt` counts from 1.
 pub data Render { sheet: Size, attempt: Size }
@@ -90,4 +131,108 @@ pub fn Board.end_render(edit self, sheet: Size, ending: Ending) {
 // No render starts before this time.
 pub fn Board.pause_until(edit self, time: MonotonicTime) {
   @paused_until = max(@paused_until, time)
+}
+
+// ## Edges and exports
+
+pub type Step = stitch(edge: Size) | write(export: Size)
+
+fn Board.can_stitch(self, index: Size) -> Bool {
+  @edges[index] is :waiting
+    and @sheets[@plan.edges[index].first] is :finished
+    and @sheets[@plan.edges[index].second] is :finished
+}
+
+fn Board.can_write(self, index: Size) -> Bool {
+  claim result
+    == (@exports[index] is :waiting
+      and (every sheet in @plan.exports[index].sheets { @sheets[sheet] is :finished })
+      and every edge in @plan.exports[index].edges { @edges[edge] is :done })
+
+  @exports[index] is :waiting
+    and (@plan.exports[index].sheets.all(sheet => @sheets[sheet] is :finished))
+    and @plan.exports[index].edges.all(edge => @edges[edge] is :done)
+}
+
+// Hands out a step that's ready. Exports go first, since someone is waiting for them.
+pub fn Board.next_step(edit self) -> Step? {
+  claim if result is some(:stitch(edge)) {
+    (old @edges)[edge] is :waiting and @edges[edge] is :started
+  }
+
+  claim if result is some(:write(export)) {
+    (old @exports)[export] is :waiting and @exports[export] is :started
+  }
+
+  // **A failure blocks nothing else.** When no render or step is left, the edges and exports that
+  // aren't done are exactly those with a failed sheet.
+  claim if result is none and @is_at_rest() {
+    every index, edge in @plan.edges {
+      (@edges[index] is :done)
+        == (@sheets[edge.first] is not :failed and @sheets[edge.second] is not :failed)
+    }
+  }
+
+  claim if result is none and @is_at_rest() {
+    every index, export in @plan.exports {
+      (@exports[index] is :done) == every sheet in export.sheets { @sheets[sheet] is not :failed }
+    }
+  }
+
+  for export in 0..@exports.size {
+    invariant every earlier in 0..export { not @can_write(earlier) }
+
+    if @can_write(export) {
+      @exports[export] = :started
+      return :write(export)
+    }
+  }
+
+  for edge in 0..@edges.size {
+    if @can_stitch(edge) {
+      @edges[edge] = :started
+      return :stitch(edge)
+    }
+  }
+
+  prove if @is_at_rest() {
+    every index, edge in @plan.edges {
+      if @sheets[edge.first] is :finished and @sheets[edge.second] is :finished {
+        @edges[index] is :done
+      }
+    }
+  }
+
+  prove every index in 0..@exports.size { not @can_write(index) }
+  prove if @is_at_rest() {
+    every index, export in @plan.exports {
+      if every sheet in export.sheets { @sheets[sheet] is not :failed } {
+        (every sheet in export.sheets { @sheets[sheet] is :finished })
+          and (every edge in export.edges { @edges[edge] is :done })
+          and not @can_write(index)
+          and @exports[index] is :done
+      }
+    }
+  }
+
+  none
+}
+
+pub fn Board.finish_step(edit self, step: Step) {
+  require match step {
+    :stitch(edge) => edge < @edges.size and @edges[edge] is :started
+    :write(export) => export < @exports.size and @exports[export] is :started
+  }
+
+  match step {
+    :stitch(edge) => @edges[edge] = :done
+    :write(export) => @exports[export] = :done
+  }
+}
+
+// Whether every sheet has finished or failed, and no step is under way.
+pub fn Board.is_at_rest(self) -> Bool {
+  @sheets.all(state => state is :finished | :failed)
+    and not @edges.has(:started)
+    and not @exports.has(:started)
 }
