@@ -1,0 +1,92 @@
+// The output folder. Each piece of work is one file, which is saved whole or not at all.
+//
+//     exports/NAME.svg
+//     progress/job.json
+//     progress/sheets/NAME.json
+//     progress/edges/NAME+NAME.json
+import io
+import json { Json }
+import ./drawing { Drawing, Seam }
+import ./plan { Job }
+
+pub unique type Folder { root: Path, lock: io.Lock }
+
+data SavedJob { job: Job }
+data SavedSheet { drawing: Drawing }
+data SavedEdge { seam: Seam }
+
+SavedJob is Json { is_saved = true }
+SavedSheet is Json { is_saved = true }
+SavedEdge is Json { is_saved = true }
+
+// Why a folder can't be used for this run.
+pub type Unusable = in_use | other_job | not_ours
+
+pub Unusable is Shown {
+  fn text(self) -> LogLine {
+    match self {
+      :in_use => "another run is using the output folder"
+      :other_job => "the output folder belongs to a different job"
+      :not_ours => "the output folder already has files where this job's would go"
+    }
+  }
+}
+
+pub data Damaged { file: Text, problem: json.Error }
+
+pub Damaged is Shown {
+  fn text(self) -> LogLine { "{@file} is damaged: {@problem}" }
+}
+
+// Makes the folder if it's new, and keeps other runs out of it until the result is dropped.
+pub fn open(root: Path, job: Job) -> Folder {
+  io.make_folders("{root}/progress")
+  lock = io.lock("{root}/progress/", 0s) catch io.Error { reason: :busy, .. } {
+    fail Unusable.in_use
+  }
+
+  parts: List<Path> = ["{root}/exports", "{root}/progress/sheets", "{root}/progress/edges"]
+  job_file: Path = "{root}/progress/job.json"
+  if io.exists(job_file) {
+    if load<SavedJob>(job_file).job != job { fail Unusable.other_job }
+  } else {
+    for part in parts {
+      if io.exists(part) and not io.list_names(part).is_empty() { fail Unusable.not_ours }
+    }
+
+    io.save(job_file, json.encode(SavedJob { job }))
+  }
+
+  for part in parts { io.make_folders(part) }
+  Folder { root, lock }
+}
+
+fn load<T: Json + Owned>(file: Path) -> T {
+  json.decode_saved<T>(io.read(file)) catch json.Error(problem) {
+    fail Damaged { file: "{file}", problem }
+  }
+}
+
+fn Folder.sheet_file(self, name: Str) -> Path { "{@root}/progress/sheets/{name}.json" }
+fn Folder.edge_file(self, name: Str) -> Path { "{@root}/progress/edges/{name}.json" }
+fn Folder.export_file(self, name: Str) -> Path { "{@root}/exports/{name}.svg" }
+
+pub fn Folder.save_sheet(self, name: Str, take drawing: Drawing) {
+  io.save(@sheet_file(name), json.encode(SavedSheet { drawing }))
+}
+
+pub fn Folder.load_sheet(self, name: Str) -> Drawing { load<SavedSheet>(@sheet_file(name)).drawing }
+
+pub fn Folder.save_edge(self, name: Str, seam: Seam) {
+  io.save(@edge_file(name), json.encode(SavedEdge { seam }))
+}
+
+pub fn Folder.load_edge(self, name: Str) -> Seam { load<SavedEdge>(@edge_file(name)).seam }
+
+pub fn Folder.save_export<E>(
+  self,
+  name: Str,
+  fill: fn(fn([u8]) fails io.Error) fails E | io.Error,
+) {
+  io.save_with(@export_file(name), fill)
+}
