@@ -236,3 +236,26 @@ pub fn Board.is_at_rest(self) -> Bool {
     and not @edges.has(:started)
     and not @exports.has(:started)
 }
+
+// ## Reporting
+
+pub fn Board.snapshot(self) -> Board { self }
+
+// Says what's done, and which failed sheets block which exports.
+pub fn Board.report(self) -> Text {
+  var lines = List<Text>()
+  for export in @plan.exports {
+    failed = export.sheets
+      .filter(sheet => @sheets[sheet] is :failed)
+      .map(sheet => @plan.sheets[sheet].name)
+    if not failed.is_empty() {
+      lines.push("export {export.name} is blocked by {failed.join(", ")}")
+    }
+  }
+
+  sheets = "{@sheets.count(state => state is :finished)}/{@sheets.size} sheets"
+  edges = "{@edges.count(state => state is :done)}/{@edges.size} edges"
+  exports = "{@exports.count(state => state is :done)}/{@exports.size} exports"
+  lines.push("done: {sheets}, {edges}, {exports}")
+  lines.join("\n")
+}

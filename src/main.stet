@@ -1,20 +1,64 @@
-// sheets JOB
+// sheets JOB FOLDER [--workers N] [--attempts N] [--timeout TIME]
+//
+// Renders a job's map sheets with the service at RENDER_URL, stitches their edges, and writes its
+// exports to FOLDER.
 import cli
+import client
 import io
 import json
+import settings
+import ./board { Limit }
+import ./folder
 import ./plan { Job, Plan }
+import ./renderer
+import ./runner { Policy, Run }
 
-// Checks a job.
-data Options { job: cli.File }
+type Timeout = Duration where 0s < it <= 24h, "must be more than 0s, and at most 24h"
 
-Options is cli.Cli { job as "JOB" }
+// Renders a job's map sheets with the service at RENDER_URL, stitches them and writes its exports.
+data Options {
+  job: cli.File,           // a JSON file that names the sheets and the exports
+  folder: cli.File,        // where the exports and the progress are kept
+  workers: Limit = 4,      // the most sheets to draw at once
+  attempts: Limit = 4,     // how many times to try each sheet
+  timeout: Timeout = 60s,  // how long each attempt may take
+}
+
+Options is cli.Cli { job as "JOB", folder as "FOLDER" }
+
+table Exit      | code: u8 {
+  complete      | 0
+  sheets_failed | 1
+  cannot_start  | 2
+  cannot_go_on  | 3
+}
+
+fn complain(exit: Exit, message: LogLine) -> u8 { io.report(exit.code, "sheets: {message}") }
+
+fn run(options: Options) -> u8 {
+  url = (settings.url("RENDER_URL") catch e { return complain(:cannot_start, "{e}") })
+    else return complain(:cannot_start, "RENDER_URL isn't set")
+  service = renderer.at(url) catch e { return complain(:cannot_start, "{e}") }
+
+  job = json.decode_strict<Job>(io.read(options.job.path())) catch e {
+    return complain(:cannot_start, "can't read the job: {e}")
+  }
+
+  plan = Plan(job) catch e { return complain(:cannot_start, "the job has a mistake: {e}") }
+  out = folder.open(options.folder.path(), job) catch e { return complain(:cannot_start, "{e}") }
+
+  policy = Policy { workers: options.workers, attempts: options.attempts, timeout: options.timeout }
+  board = Run { plan, folder: out, service, policy }.carry_out() catch e {
+    return complain(:cannot_go_on, "{e}")
+  }
+
+  Console.print(board.report())
+  if board.sheets.has(:failed) { Exit.sheets_failed.code } else { Exit.complete.code }
+}
 
 fn main() -> u8 {
   options = cli.read<Options>("sheets") catch e { return cli.report(e) }
-  plan = Plan(json.decode_strict<Job>(io.read(options.job.path()))) catch e {
-    return io.report(2, "sheets: can't use the job: {e}")
-  }
 
-  Console.print("{plan.sheets.size} sheets, {plan.edges.size} edges, {plan.exports.size} exports")
-  0
+  // The runner reports each failed render itself.
+  with Http = client.new_pool(quiet: true) { run(options) }
 }
