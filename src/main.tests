@@ -1,6 +1,6 @@
 // These tests run the real main against a fake service, on a simulated network, disk and clock.
-import server/scenarios { Peers, peer_address, read_file, run_command, write_file }
-import ./fake_service { Service }
+import server/scenarios { Peers, peer_address, read_file, run_command, set_peer, write_file }
+import ./fake_service { Act, Service }
 
 with scenarios, Peers = Service {}
 
@@ -63,5 +63,112 @@ test "a job that can't be used is refused, with the reason" {
     run = run_command(command)
     expect run.exit_code == 2 and run.stderr.contains(reason)
     expect run_command("missing.json out").stderr.contains("no such file")
+  })
+}
+
+// ## Retries
+
+fn times_requested(name: Str) -> List<Moment> {
+  Peers.requests.filter(((sheet, _)) => sheet == name).map(((_, at)) => at)
+}
+
+test "a sheet is retried after each kind of failure, until its attempts run out" {
+  act = each(Act.hang, :hang_up, :bad_gateway, :crash, :garble, :ask_for_pause)
+  failures = each(2, 3)
+  with_service(() => {
+    Peers.script["a"] = List.filled(failures, act)
+    run = run_command(command)
+    expect times_requested("a").size == 3 and requested().size == 8
+    expect run.exit_code == if failures == 3 { 1 } else { 0 }
+    expect (export("west") is none) == (failures == 3)
+    expect export("east") is not none and export("south") is not none
+  })
+}
+
+test "the wait between attempts doubles" {
+  with_service(() => {
+    for sheet in ["a", "b", "c", "d", "e", "f"] { Peers.script[sheet] = List.filled(5, Act.crash) }
+    Peers.limit = 6
+    expect run_command("job.json out --workers 6 --attempts 6").exit_code == 0
+
+    // Each attempt takes a second, and each wait is shortened by up to half.
+    times = times_requested("a")
+    for index, longest in [1s, 2s, 4s, 8s, 16s] {
+      expect longest / 2 <= times[index + 1] - times[index] - 1s <= longest + 100ms
+    }
+  })
+}
+
+test "a sheet that hangs doesn't delay unrelated exports" {
+  with_service(() => {
+    Peers.script["a"] = [:hang, :hang, :hang]
+    (before, after) = run_command(command).stdout.cut_text("will retry a (attempt 1 of 3)")
+    expect after is not none
+    expect before.contains("exported east") and before.contains("exported south")
+  })
+}
+
+test "a slow render finishes if the timeout allows it" {
+  with_service(() => {
+    Peers.script["a"] = [:draw_slowly]
+    expect run_command("job.json out --workers 2").exit_code == 0 and requested().size == 6
+  })
+}
+
+test "a busy service gets no renders until its pause is over" {
+  with_service(() => {
+    Peers.script["a"] = [:ask_for_pause]
+    expect run_command(command).exit_code == 0
+    expect Peers.requests[2].1 - times_requested("a")[0] >= 20s
+  })
+}
+
+test "a service that's down fails every sheet" {
+  with_service(() => {
+    set_peer("render", :down)
+    run = run_command(command)
+    expect run.exit_code == 1 and run.stdout.count("gave up on") == 6
+    expect run.stdout.ends_with("done: 0/6 sheets, 0/7 edges, 0/3 exports\n")
+  })
+}
+
+type SheetName = a | b | c | d | e | f
+type FewWorkers = Int where 1 <= it <= 4
+
+// Whether three attempts are too few, for a sheet whose requests go like this.
+fn fails_for_good(acts: [Act]) -> Bool {
+  for act in acts.first_items(3) {
+    if act is :draw { return false }
+    if act is :refuse { return true }
+  }
+
+  acts.size >= 3
+}
+
+test "whatever the service does, the result matches a simple model" (
+  script: List<(SheetName, Act)>,
+  workers: FewWorkers,
+) {
+  with_service(() => {
+    Peers.limit = workers
+    var acts = Map<Text, List<Act>>()
+    for (sheet, act) in script { acts.get_or_insert(sheet.name, []).push(act) }
+    Peers.script = acts
+    run = run_command("job.json out --workers {workers} --attempts 3 --timeout 10s")
+
+    var failed = List<Text>()
+    for sheet, own_acts in acts {
+      if fails_for_good(own_acts) { failed.push(sheet) }
+    }
+
+    expect run.exit_code == if failed.is_empty() { 0 } else { 1 }
+    for edge in ["a+b", "b+c", "d+e", "e+f", "a+d", "b+e", "c+f"] {
+      is_blocked = failed.any(sheet => edge.contains(sheet))
+      expect run.stdout.count("stitched {edge}") == if is_blocked { 0 } else { 1 }
+    }
+
+    for (name, sheets) in [("west", "abde"), ("east", "cf"), ("south", "def")] {
+      expect (export(name) is none) == failed.any(sheet => sheets.contains(sheet))
+    }
   })
 }
