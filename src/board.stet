@@ -237,6 +237,25 @@ pub fn Board.is_at_rest(self) -> Bool {
     and not @exports.has(:started)
 }
 
+// ## Resuming
+
+pub fn Board.restore_sheet(edit self, sheet: Size) {
+  require sheet < @sheets.size and @sheets[sheet] is :waiting
+
+  @sheets[sheet] = :finished
+}
+
+// Records a step that an earlier run saved. Returns false if what it was made from isn't done.
+pub fn Board.restore_step(edit self, step: Step) -> Bool {
+  match step {
+    :stitch(edge) if @can_stitch(edge) => @edges[edge] = :done
+    :write(export) if @can_write(export) => @exports[export] = :done
+    :stitch(_) | :write(_) => return false
+  }
+
+  true
+}
+
 // ## Reporting
 
 pub fn Board.snapshot(self) -> Board { self }

@@ -57,7 +57,10 @@ pub fn open(root: Path, job: Job) -> Folder {
     io.save(job_file, json.encode(SavedJob { job }))
   }
 
+  // An earlier run may have been killed between saving a file and syncing its name. This run will
+  // build on that file, so it has to survive a power cut.
   for part in parts { io.make_folders(part) }
+  io.sync_all(parts + ["{root}/progress"])
   Folder { root, lock }
 }
 
@@ -67,9 +70,9 @@ fn load<T: Json + Owned>(file: Path) -> T {
   }
 }
 
-fn Folder.sheet_file(self, name: Str) -> Path { "{@root}/progress/sheets/{name}.json" }
-fn Folder.edge_file(self, name: Str) -> Path { "{@root}/progress/edges/{name}.json" }
-fn Folder.export_file(self, name: Str) -> Path { "{@root}/exports/{name}.svg" }
+pub fn Folder.sheet_file(self, name: Str) -> Path { "{@root}/progress/sheets/{name}.json" }
+pub fn Folder.edge_file(self, name: Str) -> Path { "{@root}/progress/edges/{name}.json" }
+pub fn Folder.export_file(self, name: Str) -> Path { "{@root}/exports/{name}.svg" }
 
 pub fn Folder.save_sheet(self, name: Str, take drawing: Drawing) {
   io.save(@sheet_file(name), json.encode(SavedSheet { drawing }))

@@ -1,7 +1,7 @@
 // sheets JOB FOLDER [--workers N] [--attempts N] [--timeout TIME]
 //
 // Renders a job's map sheets with the service at RENDER_URL, stitches their edges, and writes its
-// exports to FOLDER.
+// exports to FOLDER. Running it again resumes the job.
 import cli
 import client
 import io
@@ -11,6 +11,7 @@ import ./board { Limit }
 import ./folder
 import ./plan { Job, Plan }
 import ./renderer
+import ./resume
 import ./runner { Policy, Run }
 
 type Timeout = Duration where 0s < it <= 24h, "must be more than 0s, and at most 24h"
@@ -46,9 +47,12 @@ fn run(options: Options) -> u8 {
 
   plan = Plan(job) catch e { return complain(:cannot_start, "the job has a mistake: {e}") }
   out = folder.open(options.folder.path(), job) catch e { return complain(:cannot_start, "{e}") }
+  start = resume.saved_board(plan, out, options.workers) catch e {
+    return complain(:cannot_start, "{e}")
+  }
 
-  policy = Policy { workers: options.workers, attempts: options.attempts, timeout: options.timeout }
-  board = Run { plan, folder: out, service, policy }.carry_out() catch e {
+  policy = Policy { attempts: options.attempts, timeout: options.timeout }
+  board = Run { plan, folder: out, service, policy }.carry_out(start) catch e {
     return complain(:cannot_go_on, "{e}")
   }
 

@@ -1,5 +1,8 @@
 // These tests run the real main against a fake service, on a simulated network, disk and clock.
-import server/scenarios { Peers, peer_address, read_file, run_command, set_peer, write_file }
+import tasks
+import server/scenarios {
+  Peers, peer_address, read_file, remove_file, run_command, set_peer, write_file,
+}
 import ./fake_service { Act, Service }
 
 with scenarios, Peers = Service {}
@@ -170,5 +173,67 @@ test "whatever the service does, the result matches a simple model" (
     for (name, sheets) in [("west", "abde"), ("east", "cf"), ("south", "def")] {
       expect (export(name) is none) == failed.any(sheet => sheets.contains(sheet))
     }
+  })
+}
+
+// ## Resuming
+
+const all_done = "done: 6/6 sheets, 7/7 edges, 3/3 exports\n"
+
+test "another run tries the failed sheet again, and repeats nothing" {
+  with_service(() => {
+    Peers.script["c"] = [:refuse]
+    expect run_command(command).exit_code == 1
+
+    second = run_command(command)
+    expect second.exit_code == 0
+    expect second.stdout
+      == "rendered c\nstitched b+c: 1 joined\nstitched c+f: 1 joined\nexported east\n{all_done}"
+    expect run_command(command).stdout == all_done and requested().size == 7
+  })
+}
+
+test "an export that was taken away is written again, without rendering" {
+  with_service(() => {
+    expect run_command(command).exit_code == 0
+    before = export("west")
+    remove_file("out/exports/west.svg")
+    expect run_command(command).stdout == "exported west\n{all_done}"
+    expect export("west") == before and requested().size == 6
+  })
+}
+
+test "a sheet is only redrawn once all that was made from it has been removed" {
+  with_service(() => {
+    expect run_command(command).exit_code == 0
+    remove_file("out/progress/sheets/c.json")
+    refused = run_command(command)
+    expect refused.exit_code == 2 and requested().size == 6
+
+    for file in [
+      "out/progress/edges/b+c.json", "out/progress/edges/c+f.json", "out/exports/east.svg",
+    ] {
+      expect refused.stderr.contains(file)
+      remove_file(file)
+    }
+
+    expect run_command(command).exit_code == 0 and requested()[6..] == ["c"]
+  })
+}
+
+test "a changed job can't resume in the same folder" {
+  with_service(() => {
+    expect run_command(command).exit_code == 0
+    write_file("job.json", fake_service.job.replace("vale", "fell"))
+    run = run_command(command)
+    expect run.exit_code == 2 and run.stderr.contains("belongs to a different job")
+  })
+}
+
+test "of two runs at once, one is turned away" {
+  with_service(() => {
+    runs = simulate(only: [], () => tasks.map_index(2, _ => run_command(command)))
+    expect runs.any(run => run.exit_code == 0) and requested().size == 6
+    expect runs.all(run => run.exit_code == 0 or run.stderr.contains("another run is using"))
   })
 }

@@ -13,7 +13,7 @@ import ./renderer { Failure, Renderer }
 const first_retry_delay: Duration = 1s
 const longest_retry_delay: Duration = 30s
 
-pub data Policy { workers: Limit, attempts: Limit, timeout: Duration }
+pub data Policy { attempts: Limit, timeout: Duration }
 pub data Run { plan: read Plan, folder: read Folder, service: read Renderer, policy: Policy }
 
 shared port Progress = Board {
@@ -29,9 +29,9 @@ shared port Progress = Board {
 const render_ended = tasks.Notify.new()
 
 // Returns the board as the run left it.
-pub fn Run.carry_out(self) -> Board {
-  with Progress = Board(@plan, @policy.workers, Clock.monotonic()) {
-    workers = min(@policy.workers, @plan.sheets.size)
+pub fn Run.carry_out(self, take start: Board) -> Board {
+  workers = min(start.workers, start.sheets.size)
+  with Progress = take start {
     _ = tasks.all(() => @assemble(), () => tasks.each_index(workers, _ => @work()))
     Progress.snapshot()
   }

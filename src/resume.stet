@@ -1,0 +1,35 @@
+// Works out where a run begins, from the files that earlier runs saved.
+import io
+import ./board { Board, Limit }
+import ./folder { Folder }
+import ./plan { Plan }
+
+// Edges and exports that were made from files that someone has since removed. They might not fit a
+// sheet that's drawn again.
+pub data Orphans { files: List<Text> }
+
+pub Orphans is Shown {
+  fn text(self) -> LogLine {
+    "these were made from files that are gone, so remove them too: {@files.join(", ")}"
+  }
+}
+
+pub fn saved_board(plan: Plan, folder: Folder, workers: Limit) -> Board {
+  var board = Board(plan, workers, Clock.monotonic()), orphans = List<Text>()
+  for index, sheet in plan.sheets {
+    if io.exists(folder.sheet_file(sheet.name)) { board.restore_sheet(index) }
+  }
+
+  for index in 0..plan.edges.size {
+    file = folder.edge_file(plan.edge_name(index))
+    if io.exists(file) and not board.restore_step(:stitch(index)) { orphans.push("{file}") }
+  }
+
+  for index, export in plan.exports {
+    file = folder.export_file(export.name)
+    if io.exists(file) and not board.restore_step(:write(index)) { orphans.push("{file}") }
+  }
+
+  if not orphans.is_empty() { fail Orphans { files: orphans } }
+  board
+}
