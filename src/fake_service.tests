@@ -36,7 +36,7 @@ pub shared type Service {
   pub script: Map<Text, List<Act>> = Map(),
   pub requests: List<(Text, Moment)> = [],
   pub most_at_once: Int = 0,
-  pub render_ends: List<Moment> = [],
+  pub render_ends: List<MonotonicTime> = [],
 }
 
 pub Service is Peers {
@@ -50,8 +50,11 @@ pub Service is Peers {
 
     time_left = render.deadline - request.at
     work = min(work_for(act), time_left)
-    @render_ends.retain(end => end > request.at)
-    @render_ends.push(request.at + work)
+
+    // Work is timed by the monotonic clock, since a simulation may make the date jump.
+    now = Clock.monotonic()
+    @render_ends.retain(end => end > now)
+    @render_ends.push(now + work)
     @most_at_once = max(@most_at_once, @render_ends.size)
     expect @render_ends.size <= @limit  // The limit is never exceeded.
 

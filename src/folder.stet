@@ -4,6 +4,7 @@
 //     progress/job.json
 //     progress/sheets/NAME.json
 //     progress/edges/NAME+NAME.json
+//     progress/leases/NAME.json
 import io
 import json { Json }
 import ./drawing { Drawing, Seam }
@@ -15,6 +16,11 @@ data SavedJob { job: Job }
 data SavedSheet { drawing: Drawing }
 data SavedEdge { seam: Seam }
 
+// A lease is saved for as long as the service may be drawing a sheet, so that a run that follows a
+// kill knows of that render.
+pub data Lease { start: Moment, deadline: Moment }
+
+pub Lease is Json { is_saved = true }
 SavedJob is Json { is_saved = true }
 SavedSheet is Json { is_saved = true }
 SavedEdge is Json { is_saved = true }
@@ -45,7 +51,12 @@ pub fn open(root: Path, job: Job) -> Folder {
     fail Unusable.in_use
   }
 
-  parts: List<Path> = ["{root}/exports", "{root}/progress/sheets", "{root}/progress/edges"]
+  parts: List<Path> = [
+    "{root}/exports",
+    "{root}/progress/sheets",
+    "{root}/progress/edges",
+    "{root}/progress/leases",
+  ]
   job_file: Path = "{root}/progress/job.json"
   if io.exists(job_file) {
     if load<SavedJob>(job_file).job != job { fail Unusable.other_job }
@@ -73,6 +84,7 @@ fn load<T: Json + Owned>(file: Path) -> T {
 pub fn Folder.sheet_file(self, name: Str) -> Path { "{@root}/progress/sheets/{name}.json" }
 pub fn Folder.edge_file(self, name: Str) -> Path { "{@root}/progress/edges/{name}.json" }
 pub fn Folder.export_file(self, name: Str) -> Path { "{@root}/exports/{name}.svg" }
+fn Folder.lease_file(self, name: Str) -> Path { "{@root}/progress/leases/{name}.json" }
 
 pub fn Folder.save_sheet(self, name: Str, take drawing: Drawing) {
   io.save(@sheet_file(name), json.encode(SavedSheet { drawing }))
@@ -93,3 +105,14 @@ pub fn Folder.save_export<E>(
 ) {
   io.save_with(@export_file(name), fill)
 }
+
+pub fn Folder.save_lease(self, sheet: Str, lease: Lease) {
+  io.save(@lease_file(sheet), json.encode(lease))
+}
+
+pub fn Folder.load_lease(self, sheet: Str) -> Lease? {
+  if io.exists(@lease_file(sheet)) { load<Lease>(@lease_file(sheet)) } else { none }
+}
+
+// If a power cut brings the lease back, the next run only waits longer than it had to.
+pub fn Folder.remove_lease(self, sheet: Str) { io.remove(@lease_file(sheet), durable: false) }

@@ -1,7 +1,8 @@
 // These tests run the real main against a fake service, on a simulated network, disk and clock.
 import tasks
 import server/scenarios {
-  Peers, peer_address, read_file, remove_file, run_command, set_peer, write_file,
+  Peers, peer_address, move_clock, power_loss, read_file, start_command, wait, remove_file,
+  run_command, set_peer, write_file,
 }
 import ./fake_service { Act, Service }
 
@@ -235,5 +236,68 @@ test "of two runs at once, one is turned away" {
     runs = simulate(only: [], () => tasks.map_index(2, _ => run_command(command)))
     expect runs.any(run => run.exit_code == 0) and requested().size == 6
     expect runs.all(run => run.exit_code == 0 or run.stderr.contains("another run is using"))
+  })
+}
+
+// ## Crashes
+
+test "the renders of a run that was killed count toward the limit" {
+  cuts_power = each(false, true)
+  with_service(() => {
+    for sheet in ["c", "d"] { Peers.script[sheet] = [:hang] }
+    first = start_command(command)
+    wait(3s)
+    if cuts_power { power_loss() } else { first.signal(:kill) }
+
+    second = run_command(command)
+    expect second.exit_code == 0 and second.stdout.starts_with("waiting ")
+    expect requested().sorted() == ["a", "b", "c", "c", "d", "d", "e", "f"]
+  })
+}
+
+test "a run long after a kill doesn't wait, and a clock that's set back doesn't stall it" {
+  clock_change = each(0s, -24h)
+  with_service(() => {
+    Peers.script["a"] = [:hang]
+    first = start_command(command)
+    wait(3s)
+    first.signal(:kill)
+    wait(1m)
+    move_clock(clock_change)
+
+    second = start_command(command)
+    expect second.wait_for_exit(20s) == 0
+    expect second.stdout().starts_with("waiting 12s") == (clock_change < 0s)
+    expect second.stdout().contains("waiting") == (clock_change < 0s)
+  })
+}
+
+const small_job = `
+  {"region": "vale",
+   "sheets": [{"name": "a", "column": 0, "row": 0}, {"name": "b", "column": 1, "row": 0}],
+   "exports": [{"name": "both", "sheets": ["a", "b"]}]}
+  `
+
+test "whatever fails, the limit holds and the next run finishes the job without repeating work" {
+  set_time_limit(120s)
+  with_service(() => {
+    Peers.limit = 1
+    write_file("job.json", small_job)
+    one_worker = "job.json out --workers 1 --timeout 10s"
+    first = simulate(() => run_command(one_worker))
+    early_export = export("both")
+    was_stitched = read_file("out/progress/edges/a+b.json") is not none
+    if early_export is not none { expect was_stitched }
+
+    second = run_command(one_worker)
+    expect second.exit_code == 0
+    if was_stitched { expect not second.stdout.contains("stitched") }
+    for line in ["rendered a", "rendered b", "stitched a+b", "exported both"] {
+      expect first.stdout.count(line) + second.stdout.count(line) <= 1
+    }
+
+    both = export("both") else panic("no export")
+    expect both.contains(`"0,304 1000,302"`) and both.contains(`"0,302 1000,300"`)
+    expect both.ends_with("</svg>\n") and (early_export is none or early_export == both)
   })
 }

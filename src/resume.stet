@@ -1,8 +1,9 @@
 // Works out where a run begins, from the files that earlier runs saved.
 import io
 import ./board { Board, Limit }
-import ./folder { Folder }
+import ./folder { Folder, Lease }
 import ./plan { Plan }
+import ./renderer
 
 // Edges and exports that were made from files that someone has since removed. They might not fit a
 // sheet that's drawn again.
@@ -32,4 +33,20 @@ pub fn saved_board(plan: Plan, folder: Folder, workers: Limit) -> Board {
 
   if not orphans.is_empty() { fail Orphans { files: orphans } }
   board
+}
+
+// Returns how long the service may go on drawing what earlier runs asked for.
+pub fn time_until_quiet(plan: Plan, folder: Folder) -> Duration {
+  var longest = 0s
+  for sheet in plan.sheets {
+    lease = folder.load_lease(sheet.name) else continue
+    longest = max(longest, time_left(lease, Clock.now()))
+  }
+
+  longest
+}
+
+// If the clock has been set back, the wait is still no longer than the whole lease.
+fn time_left(lease: Lease, now: Moment) -> Duration {
+  lease.deadline - max(now, lease.start) + renderer.clock_margin
 }

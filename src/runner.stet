@@ -6,9 +6,10 @@ import printf
 import tasks
 import ./assembly
 import ./board { Board, Ending, Limit, Render, Step }
-import ./folder { Folder }
+import ./folder { Folder, Lease }
 import ./plan { Plan }
 import ./renderer { Failure, Renderer }
+import ./resume
 
 const first_retry_delay: Duration = 1s
 const longest_retry_delay: Duration = 30s
@@ -32,6 +33,7 @@ const render_ended = tasks.Notify.new()
 pub fn Run.carry_out(self, take start: Board) -> Board {
   workers = min(start.workers, start.sheets.size)
   with Progress = take start {
+    @wait_out_earlier_runs()
     _ = tasks.all(() => @assemble(), () => tasks.each_index(workers, _ => @work()))
     Progress.snapshot()
   }
@@ -41,6 +43,14 @@ pub fn Run.carry_out(self, take start: Board) -> Board {
 fn say(line: Str) { io.write_stdout("{printf.replace_control_chars(line)}\n") }
 
 // ## Rendering
+
+// Only renders wait. Edges and exports that are ready go ahead.
+fn Run.wait_out_earlier_runs(self) {
+  pause = resume.time_until_quiet(@plan, @folder)
+  if pause <= 0s { return }
+  Progress.pause_until(Clock.monotonic() + pause)
+  say("waiting {pause.ms().ceil_div(1000)}s, since an earlier run's renders may not have ended")
+}
 
 fn Run.work(self) {
   while not tasks.is_canceled() {
@@ -54,11 +64,20 @@ fn Run.work(self) {
 }
 
 fn Run.attempt(self, render: Render) {
-  sheet = @plan.sheets[render.sheet]
-  deadline = Clock.now() + @policy.timeout
-  surely_over = Clock.monotonic() + @policy.timeout + renderer.clock_margin
+  // No render is asked for until a later run could find out about it.
+  claim before Renderer.draw(_, _, asked, deadline, _) {
+    any Folder.save_lease(_, leased, lease) returned _ {
+      leased == asked.name and lease.deadline == deadline
+    }
+  }
 
-  drawn = @service.draw(@plan.region, sheet, deadline, @policy.timeout) catch failure {
+  sheet = @plan.sheets[render.sheet]
+  start = Clock.now()
+  lease = Lease { start, deadline: start + @policy.timeout }
+  surely_over = Clock.monotonic() + @policy.timeout + renderer.clock_margin
+  @folder.save_lease(sheet.name, lease)
+
+  drawn = @service.draw(@plan.region, sheet, lease.deadline, @policy.timeout) catch failure {
     ending = @handle_failure(render, failure)
 
     // The service may still be drawing this sheet, so it goes on counting toward the limit.
@@ -66,9 +85,11 @@ fn Run.attempt(self, render: Render) {
       return
     }
 
+    @folder.remove_lease(sheet.name)
     return end_render(render, ending)
   }
 
+  @folder.remove_lease(sheet.name)
   @folder.save_sheet(sheet.name, drawn)
   say("rendered {sheet.name}")
   end_render(render, :finished)
