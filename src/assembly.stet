@@ -24,7 +24,7 @@ pub fn write_export(plan: Plan, folder: Folder, index: Size) {
     (first_moves, second_moves) = folder.load_edge(plan.edge_name(inner)).moves(edge.direction)
     for end, offset in first_moves { moves.get_or_insert(edge.first, Map())[end] = offset }
     for end, offset in second_moves { moves.get_or_insert(edge.second, Map())[end] = offset }
-    if not tasks.yield_now() { fail NoAnswer {} }
+    _ = tasks.yield_now()
   }
 
   frame = svg.Frame.around(export.sheets.map(sheet => plan.sheets[sheet]))
@@ -34,7 +34,7 @@ pub fn write_export(plan: Plan, folder: Folder, index: Size) {
       var drawn = folder.load_sheet(plan.sheets[sheet].name)
       if moves.get(sheet) is some(own_moves) { drawn.move_ends(own_moves) }
       add(svg.sheet(frame, plan.sheets[sheet], drawn))
-      if not tasks.yield_now() { fail NoAnswer {} }
+      _ = tasks.yield_now()
     }
 
     add(svg.closing)

@@ -7,12 +7,16 @@ import client
 import io
 import json
 import settings
-import ./board { Limit }
+import sockets
+import ./board { Board, Limit }
 import ./folder
 import ./plan { Job, Plan }
 import ./renderer
 import ./resume
 import ./runner { Policy, Run }
+
+// After a signal, the run gets this long beyond the timeout of its last render.
+const time_to_save: Duration = 1m
 
 type Timeout = Duration where 0s < it <= 24h, "must be more than 0s, and at most 24h"
 
@@ -36,7 +40,7 @@ table Exit      | code: u8 {
 
 fn complain(exit: Exit, message: LogLine) -> u8 { io.report(exit.code, "sheets: {message}") }
 
-fn run(options: Options) -> u8 {
+fn run_job(options: Options) -> u8 {
   url = (settings.url("RENDER_URL") catch e { return complain(:cannot_start, "{e}") })
     else return complain(:cannot_start, "RENDER_URL isn't set")
   service = renderer.at(url) catch e { return complain(:cannot_start, "{e}") }
@@ -52,11 +56,25 @@ fn run(options: Options) -> u8 {
   }
 
   policy = Policy { attempts: options.attempts, timeout: options.timeout }
-  board = Run { plan, folder: out, service, policy }.carry_out(start) catch e {
+  run_until_signal(Run { plan, folder: out, service, policy }, start)
+}
+
+fn run_until_signal(run: Run, start: Board) -> u8 {
+  grace = run.policy.timeout + time_to_save
+  (board, received) = sockets.until_signal(
+    [:int, :term, :hup],
+    grace,
+    () => run.carry_out(start),
+  ) catch e {
     return complain(:cannot_go_on, "{e}")
   }
 
-  Console.print(board.report())
+  io.write_stdout("{board.report()}\n") catch e { return complain(:cannot_go_on, "{e}") }
+  if received is some(signal) {
+    io.print_error("sheets: interrupted. Run the same command again to resume.")
+    Signals.exit_with_signal(signal)
+  }
+
   if board.sheets.has(:failed) { Exit.sheets_failed.code } else { Exit.complete.code }
 }
 
@@ -64,5 +82,5 @@ fn main() -> u8 {
   options = cli.read<Options>("sheets") catch e { return cli.report(e) }
 
   // The runner reports each failed render itself.
-  with Http = client.new_pool(quiet: true) { run(options) }
+  with Http = client.new_pool(quiet: true) { run_job(options) }
 }

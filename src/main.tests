@@ -1,8 +1,9 @@
 // These tests run the real main against a fake service, on a simulated network, disk and clock.
 import tasks
+import unix
 import server/scenarios {
   Peers, peer_address, move_clock, power_loss, read_file, start_command, wait, remove_file,
-  run_command, set_peer, write_file,
+  run_command, set_disk_fault, set_peer, write_file,
 }
 import ./fake_service { Act, Service }
 
@@ -299,5 +300,70 @@ test "whatever fails, the limit holds and the next run finishes the job without 
     both = export("both") else panic("no export")
     expect both.contains(`"0,304 1000,302"`) and both.contains(`"0,302 1000,300"`)
     expect both.ends_with("</svg>\n") and (early_export is none or early_export == both)
+  })
+}
+
+// ## Stopping
+
+test "a signal lets the renders under way finish, and starts no more" {
+  (signal, exit_code) = each((unix.SignalKind.int, 130), (:term, 143), (:hup, 129))
+  with_service(() => {
+    first = start_command(command)
+    wait(1500ms)
+    first.signal(signal)
+    expect first.wait_for_exit(1s) == exit_code and requested().size == 4
+    expect first.stdout().ends_with("done: 4/6 sheets, 1/7 edges, 0/3 exports\n")
+    expect first.stderr().contains("Run the same command again")
+
+    second = run_command(command)
+    expect second.exit_code == 0 and requested().size == 6
+    expect not second.stdout.contains("waiting")
+  })
+}
+
+test "a second Ctrl-C quits at once" {
+  with_service(() => {
+    Peers.script["a"] = [:hang]
+    first = start_command(command)
+    wait(500ms)
+    first.signal(:int)
+    expect first.wait_for_exit(2s) is none and first.stderr().contains("stopping")
+    first.signal(:int)
+    expect first.wait_for_exit(100ms) == 130
+    expect run_command(command).exit_code == 0
+  })
+}
+
+test "whenever it's stopped, the job resumes within the limit and nothing is done twice" {
+  signal = each(unix.SignalKind.int, :kill)
+  delay = each(0ms, 20ms, 1050ms, 1100ms, 2200ms, 5s, 11s, 13s)
+  with_service(() => {
+    Peers.script["b"] = [:hang_up]
+    Peers.script["c"] = [:crash, :hang]
+    first = start_command(command)
+    wait(delay)
+    first.signal(signal)
+    expect first.wait_for_exit(11s) is not none
+
+    second = run_command(command)
+    expect second.exit_code == 0 and second.stdout.ends_with(all_done)
+    printed = first.stdout() + second.stdout
+    work = printed.lines()
+      .filter(line => ["rendered", "stitched", "exported"].any(verb => line.starts_with(verb)))
+    expect Set.of(work).size == work.size
+    if signal is :int { expect work.size == 6 + 7 + 3 }
+  })
+}
+
+test "a full disk stops the run, which resumes when there's room" {
+  with_service(() => {
+    first = start_command(command)
+    wait(1500ms)
+    set_disk_fault(:full)
+    expect first.wait_for_exit(2s) == 3
+
+    set_disk_fault(:ok)
+    expect run_command(command).stdout.ends_with(all_done)
+    expect times_requested("a").size == 1
   })
 }

@@ -29,7 +29,8 @@ shared port Progress = Board {
 
 const render_ended = tasks.Notify.new()
 
-// Returns the board as the run left it.
+// Returns the board as the run left it. After a cancel or a failure, work that has begun is
+// finished and saved, and nothing new begins.
 pub fn Run.carry_out(self, take start: Board) -> Board {
   workers = min(start.workers, start.sheets.size)
   with Progress = take start {
@@ -64,12 +65,32 @@ fn Run.work(self) {
 }
 
 fn Run.attempt(self, render: Render) {
+  // A render can't be called off, so a run that's stopping may as well wait for it and keep it.
+  outcome = tasks.uncanceled(forever, () => @draw_and_save(render))
+
+  // While the service may still be drawing the sheet, it goes on counting toward the limit. If the
+  // run stops meanwhile, the lease is left for the next one.
+  if outcome.in_doubt_until is some(time) {
+    if tasks.sleep(time - Clock.monotonic()) is not :woke { return }
+  }
+
+  tasks.uncanceled(forever, () => @folder.remove_lease(@plan.sheets[render.sheet].name))
+  Progress.end_render(render.sheet, outcome.ending)
+  render_ended.wake_all()
+}
+
+data Outcome { ending: Ending, in_doubt_until: MonotonicTime? = none }
+
+fn Run.draw_and_save(self, render: Render) -> Outcome {
   // No render is asked for until a later run could find out about it.
   claim before Renderer.draw(_, _, asked, deadline, _) {
     any Folder.save_lease(_, leased, lease) returned _ {
       leased == asked.name and lease.deadline == deadline
     }
   }
+
+  // A sheet only counts as finished once its drawing is saved.
+  claim if succeeds and result.ending is :finished { Folder.save_sheet returned _ }
 
   sheet = @plan.sheets[render.sheet]
   start = Clock.now()
@@ -78,26 +99,13 @@ fn Run.attempt(self, render: Render) {
   @folder.save_lease(sheet.name, lease)
 
   drawn = @service.draw(@plan.region, sheet, lease.deadline, @policy.timeout) catch failure {
-    ending = @handle_failure(render, failure)
-
-    // The service may still be drawing this sheet, so it goes on counting toward the limit.
-    if failure.trouble is :in_doubt and tasks.sleep(surely_over - Clock.monotonic()) is not :woke {
-      return
-    }
-
-    @folder.remove_lease(sheet.name)
-    return end_render(render, ending)
+    in_doubt_until = if failure.trouble is :in_doubt { surely_over } else { none }
+    return Outcome { ending: @handle_failure(render, failure), in_doubt_until }
   }
 
-  @folder.remove_lease(sheet.name)
   @folder.save_sheet(sheet.name, drawn)
   say("rendered {sheet.name}")
-  end_render(render, :finished)
-}
-
-fn end_render(render: Render, ending: Ending) {
-  Progress.end_render(render.sheet, ending)
-  render_ended.wake_all()
+  Outcome { ending: :finished }
 }
 
 fn Run.handle_failure(self, render: Render, failure: Failure) -> Ending {
@@ -124,9 +132,13 @@ fn Run.assemble(self) {
       next is not none or Progress.is_at_rest()
     })
 
-    step = next else return
-    @perform(step)
+    step = next else break
+    tasks.uncanceled(forever, () => @perform(step))
     Progress.finish_step(step)
+  }
+
+  if tasks.is_canceled() {
+    io.print_error("sheets: stopping once the renders under way have ended")
   }
 }
 
