@@ -65,7 +65,7 @@ pub fn Renderer.draw(
   sent = @api.send("/renders", call)
   trouble: Trouble = match sent {
     :response(response) => return read_response(response, sheet.name)
-    :invalid(_) => :refused
+    :invalid(_) | :too_large(200, _) => :refused
     :not_sent(_) => :stopped
     :timed_out | :lost(_) | :truncated(_, _) | :too_large(_, _) | :canceled(_) => :in_doubt
   }
