@@ -232,6 +232,12 @@ pub fn Board.finish_step(edit self, step: Step) {
 
 // Whether every sheet has finished or failed, and no step is under way.
 pub fn Board.is_at_rest(self) -> Bool {
+  claim result
+    == not (@sheets.has(:waiting)
+      or @sheets.has(:drawing)
+      or @edges.has(:started)
+      or @exports.has(:started))
+
   @sheets.all(state => state is :finished | :failed)
     and not @edges.has(:started)
     and not @exports.has(:started)

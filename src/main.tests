@@ -71,6 +71,14 @@ test "a job that can't be used is refused, with the reason" {
   })
 }
 
+test "a job with no sheets is done at once" {
+  with_service(() => {
+    write_file("job.json", `{"region":"vale","sheets":[],"exports":[]}`)
+    run = run_command(command)
+    expect run.exit_code == 0 and run.stdout == "done: 0/0 sheets, 0/0 edges, 0/0 exports\n"
+  })
+}
+
 // ## Retries
 
 fn times_requested(name: Str) -> List<Moment> {
@@ -237,6 +245,17 @@ test "of two runs at once, one is turned away" {
     runs = simulate(only: [], () => tasks.map_index(2, _ => run_command(command)))
     expect runs.any(run => run.exit_code == 0) and requested().size == 6
     expect runs.all(run => run.exit_code == 0 or run.stderr.contains("another run is using"))
+  })
+}
+
+test "a damaged file stops the run, and is named" {
+  with_service(() => {
+    Peers.script["c"] = [:refuse]
+    expect run_command(command).exit_code == 1
+    write_file("out/progress/sheets/b.json", "\{")
+    run = run_command(command)
+    expect run.exit_code == 3 and run.stderr.contains("out/progress/sheets/b.json")
+    expect read_file("out/progress/edges/b+c.json") is none
   })
 }
 
