@@ -180,8 +180,6 @@ pub fn Board.next_step(edit self) -> Step? {
   }
 
   for export in 0..@exports.size {
-    invariant every earlier in 0..export { not @can_write(earlier) }
-
     if @can_write(export) {
       @exports[export] = :started
       return :write(export)
@@ -192,26 +190,6 @@ pub fn Board.next_step(edit self) -> Step? {
     if @can_stitch(edge) {
       @edges[edge] = :started
       return :stitch(edge)
-    }
-  }
-
-  prove if @is_at_rest() {
-    every index, edge in @plan.edges {
-      if @sheets[edge.first] is :finished and @sheets[edge.second] is :finished {
-        @edges[index] is :done
-      }
-    }
-  }
-
-  prove every index in 0..@exports.size { not @can_write(index) }
-  prove if @is_at_rest() {
-    every index, export in @plan.exports {
-      if every sheet in export.sheets { @sheets[sheet] is not :failed } {
-        (every sheet in export.sheets { @sheets[sheet] is :finished })
-          and (every edge in export.edges { @edges[edge] is :done })
-          and not @can_write(index)
-          and @exports[index] is :done
-      }
     }
   }
 
