@@ -17,3 +17,23 @@
 4. A sheet that fails for good blocks only its own edges and the exports that need it. I get all the rest.
 5. However a run is stopped, running it again finishes the job, and no saved work is done again.
 6. Stitching never joins two different roads or rivers, and never loses one.
+
+## Other rules that a user would notice
+- The limit is for one output folder. Only one run can use a folder at a time, but runs in different folders don't
+  share a limit.
+- A folder belongs to one job. Any change to the job, even to its order, needs a new folder. The options may change.
+- A new folder that already has files in exports/ or progress/sheets/, edges/ or leases/ is refused.
+- Sheets start in the job's order. A sheet that no export needs is still rendered and stitched, and its failure still
+  makes the exit code 1.
+- Two sheets, or two exports, can't have names that differ only in case. An export can't be empty. A sheet that's
+  listed twice in one export counts once. A field that a job shouldn't have is refused.
+- Sheets that touch only at a corner share no edge, and an end that's exactly in a corner is never joined or reported.
+- Where a line crosses an edge several times, its ends are paired in order along the edge.
+- An export shows only the joins between its own sheets, so it's the same whatever happens to the sheets around it.
+- An export that's removed from the folder is written again by the next run.
+- To redraw a sheet, remove its file from progress/sheets. The next run refuses to start until the edges and exports
+  that were made from it are removed too, and lists them. It never removes them itself.
+- A busy answer from the service uses up one of the sheet's attempts. A 429 with no Retry-After pauses for 1 s.
+- A run that isn't interrupted doesn't end until the service has surely stopped drawing for it.
+- Progress goes to standard output, and a run stops with code 3 if that's closed.
+- `--timeout` is at most 24 hours. After a signal, a run that hasn't stopped a minute past its timeout is ended.
