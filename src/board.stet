@@ -56,6 +56,9 @@ pub type Board {
       }
   }
 
+  // A pause is never cut short.
+  claim every method { @paused_until >= old @paused_until }
+
 pub fn Board.new(take plan: Plan, workers: Limit, now: MonotonicTime) -> Board {
   sheets = List.filled(plan.sheets.size, SheetState.waiting)
   edges = List.filled(plan.edges.size, StepState.waiting)
@@ -76,6 +79,8 @@ pub fn Board.next_render(edit self, now: MonotonicTime) -> Order {
   claim if result is :start(render) {
     (old @sheets)[render.sheet] is :waiting and @sheets[render.sheet] is :drawing
   }
+
+  claim if result is :start(_) { now >= @paused_until }
 
   if not @sheets.has(:waiting) { return :stop }
   if @sheets.count(state => state is :drawing) >= @workers { return :stop }
@@ -130,6 +135,8 @@ pub fn Board.end_render(edit self, sheet: Size, ending: Ending) {
 
 // No render starts before this time.
 pub fn Board.pause_until(edit self, time: MonotonicTime) {
+  claim @paused_until >= time
+
   @paused_until = max(@paused_until, time)
 }
 

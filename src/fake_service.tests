@@ -31,8 +31,10 @@ pub type Act =
   | refuse
 
 // `script` has what to do at each of a sheet's requests. After those, the sheet is drawn.
+// Its clock is as far behind as README.md allows, so it draws for that long past a deadline.
 pub shared type Service {
   pub limit: Int = 2,
+  pub clock_lag: Duration = 2s,
   pub script: Map<Text, List<Act>> = Map(),
   pub requests: List<(Text, Moment)> = [],
   pub most_at_once: Int = 0,
@@ -46,9 +48,9 @@ pub Service is Peers {
     earlier = @requests.count(((sheet, _)) => sheet == render.sheet)
     act = @script.get(render.sheet)?.get(earlier) else Act.draw
     @requests.push((render.sheet, request.at))
-    if request.at >= render.deadline { return FakeResponse { status: 504 } }
+    time_left = render.deadline - (request.at - @clock_lag)
+    if time_left <= 0s { return FakeResponse { status: 504 } }
 
-    time_left = render.deadline - request.at
     work = min(work_for(act), time_left)
 
     // Work is timed by the monotonic clock, since a simulation may make the date jump.

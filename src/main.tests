@@ -98,6 +98,27 @@ test "a sheet is retried after each kind of failure, until its attempts run out"
   })
 }
 
+test "a render in doubt keeps its worker until 2 s after its deadline, and no longer" {
+  act = each(Act.hang, :hang_up, :bad_gateway)
+  clock_lag = each(2s, 0s, -5s)
+  with_service(() => {
+    Peers.limit = 1
+    Peers.clock_lag = clock_lag
+    Peers.script["a"] = [act]
+    expect run_command("job.json out --workers 1 --timeout 10s").exit_code == 0
+    expect 12s - 100ms <= Peers.requests[1].1 - Peers.requests[0].1 <= 12s + 100ms
+  })
+}
+
+test "a run doesn't end while the service may be drawing a sheet that it gave up on" {
+  with_service(() => {
+    Peers.script["f"] = [:hang_up]
+    expect run_command("job.json out --workers 2 --attempts 1 --timeout 10s").exit_code == 1
+    now = Clock.monotonic()
+    expect Peers.render_ends.all(end => end <= now)
+  })
+}
+
 test "the wait between attempts doubles" {
   with_service(() => {
     for sheet in ["a", "b", "c", "d", "e", "f"] { Peers.script[sheet] = List.filled(5, Act.crash) }

@@ -37,10 +37,23 @@ pub fn saved_board(plan: Plan, folder: Folder, workers: Limit) -> Board {
 
 // Returns how long the service may go on drawing what earlier runs asked for.
 pub fn time_until_quiet(plan: Plan, folder: Folder) -> Duration {
+  claim if succeeds {
+    every sheet in plan.sheets { Folder.load_lease(_, sheet.name) called }
+  }
+
+  claim if succeeds {
+    any Clock.now returned now {
+      every Folder.load_lease(_, _) returned saved {
+        if saved is some(lease) { result >= lease.deadline - max(now, lease.start) + 2s }
+      }
+    }
+  }
+
+  now = Clock.now()
   var longest = 0s
   for sheet in plan.sheets {
     lease = folder.load_lease(sheet.name) else continue
-    longest = max(longest, time_left(lease, Clock.now()))
+    longest = max(longest, time_left(lease, now))
   }
 
   longest

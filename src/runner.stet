@@ -32,6 +32,9 @@ const render_ended = tasks.Notify.new()
 // Returns the board as the run left it. After a cancel or a failure, work that has begun is
 // finished and saved, and nothing new begins.
 pub fn Run.carry_out(self, take start: Board) -> Board {
+  // No render starts until the pause for earlier runs is on the board.
+  claim before Run.work(_) { Run.wait_out_earlier_runs returned _ }
+
   workers = min(start.workers, start.sheets.size)
   with Progress = take start {
     @wait_out_earlier_runs()
@@ -47,6 +50,13 @@ fn say(line: Str) { io.write_stdout("{printf.replace_control_chars(line)}\n") }
 
 // Only renders wait. Edges and exports that are ready go ahead.
 fn Run.wait_out_earlier_runs(self) {
+  claim if succeeds {
+    any resume.time_until_quiet(_, _) returned pause {
+      pause <= 0s
+        or (last Clock.monotonic returned now and Progress.pause_until(now + pause) called)
+    }
+  }
+
   pause = resume.time_until_quiet(@plan, @folder)
   if pause <= 0s { return }
   Progress.pause_until(Clock.monotonic() + pause)
@@ -65,19 +75,32 @@ fn Run.work(self) {
 }
 
 fn Run.attempt(self, render: Render) {
+  // A render that's in doubt keeps its worker and its lease until it's surely over.
+  claim before Progress.end_render(_, _) { has_waited_out_doubt() }
+  claim before Folder.remove_lease(_, removed) {
+    has_waited_out_doubt() and removed == @plan.sheets[render.sheet].name
+  }
+
   // A render can't be called off, so a run that's stopping may as well wait for it and keep it.
   outcome = tasks.uncanceled(forever, () => @draw_and_save(render))
 
   // While the service may still be drawing the sheet, it goes on counting toward the limit. If the
   // run stops meanwhile, the lease is left for the next one.
-  if outcome.in_doubt_until is some(time) {
-    if tasks.sleep(time - Clock.monotonic()) is not :woke { return }
-  }
+  if outcome.in_doubt_until is some(time) and not sleep_until(time) { return }
 
   tasks.uncanceled(forever, () => @folder.remove_lease(@plan.sheets[render.sheet].name))
   Progress.end_render(render.sheet, outcome.ending)
   render_ended.wake_all()
 }
+
+spec fn has_waited_out_doubt() -> Bool {
+  any Run.draw_and_save(_, _) returned outcome {
+    if outcome.in_doubt_until is some(time) { sleep_until(time) returned true }
+  }
+}
+
+// Returns false if the run is stopped first.
+fn sleep_until(time: MonotonicTime) -> Bool { tasks.sleep(time - Clock.monotonic()) is :woke }
 
 data Outcome { ending: Ending, in_doubt_until: MonotonicTime? = none }
 
@@ -89,13 +112,24 @@ fn Run.draw_and_save(self, render: Render) -> Outcome {
     }
   }
 
+  // A render that ends in doubt is reported as that, with the time that goes with its deadline.
+  claim before Renderer.draw(_, _, _, deadline, _) {
+    last new_lease(@policy.timeout) returned (lease, _) and lease.deadline == deadline
+  }
+
+  claim if succeeds and result.in_doubt_until is some(time) {
+    last new_lease returned (_, surely_over) and time == surely_over
+  }
+
+  claim if succeeds and result.in_doubt_until is none {
+    every Renderer.draw failed failure { failure.trouble is not :in_doubt }
+  }
+
   // A sheet only counts as finished once its drawing is saved.
   claim if succeeds and result.ending is :finished { Folder.save_sheet returned _ }
 
   sheet = @plan.sheets[render.sheet]
-  start = Clock.now()
-  lease = Lease { start, deadline: start + @policy.timeout }
-  surely_over = Clock.monotonic() + @policy.timeout + renderer.clock_margin
+  (lease, surely_over) = new_lease(@policy.timeout)
   @folder.save_lease(sheet.name, lease)
 
   drawn = @service.draw(@plan.region, sheet, lease.deadline, @policy.timeout) catch failure {
@@ -106,6 +140,20 @@ fn Run.draw_and_save(self, render: Render) -> Outcome {
   @folder.save_sheet(sheet.name, drawn)
   say("rendered {sheet.name}")
   Outcome { ending: :finished }
+}
+
+// Also returns when the render will surely be over. That's 2 s after its deadline, since the
+// service's clock may be behind.
+fn new_lease(timeout: Duration) -> (Lease, MonotonicTime) {
+  claim last Clock.now returned now and result.0 == Lease { start: now, deadline: now + timeout }
+  claim last Clock.monotonic returned now and result.1 == now + timeout + 2s
+
+  // In this order, a delay between the two readings can only add to the wait.
+  claim before Clock.now { not Clock.monotonic called }
+
+  start = Clock.now()
+  lease = Lease { start, deadline: start + timeout }
+  (lease, Clock.monotonic() + timeout + renderer.clock_margin)
 }
 
 fn Run.handle_failure(self, render: Render, failure: Failure) -> Ending {
