@@ -35,6 +35,7 @@ pub type Act =
 pub shared type Service {
   pub limit: Int = 2,
   pub clock_lag: Duration = 2s,
+  pub pause: Duration = 20s,  // what `ask_for_pause` asks for
   pub script: Map<Text, List<Act>> = Map(),
   pub requests: List<(Text, Moment)> = [],
   pub most_at_once: Int = 0,
@@ -60,7 +61,7 @@ pub Service is Peers {
     @most_at_once = max(@most_at_once, @render_ends.size)
     expect @render_ends.size <= @limit  // The limit is never exceeded.
 
-    response_to(act, render, work, time_left)
+    response_to(act, render, work, time_left, @pause)
   }
 }
 
@@ -76,6 +77,7 @@ fn response_to(
   render: RenderRequest,
   work: Duration,
   time_left: Duration,
+  pause: Duration,
 ) -> FakeResponse {
   delay_ms = work.ms() + 1
   match act {
@@ -86,7 +88,7 @@ fn response_to(
     :draw | :draw_slowly => FakeResponse { body: json.encode(drawing_of(render)), delay_ms }
     :crash => FakeResponse { status: 500, body: `{"render_error":"out of ink"}`, delay_ms }
     :garble => FakeResponse { body: "<html>", delay_ms }
-    :ask_for_pause => FakeResponse { status: 503, headers: [("retry-after", "20")] }
+    :ask_for_pause => FakeResponse { status: 503, headers: [("retry-after", "{pause.seconds()}")] }
     :refuse => FakeResponse { status: 422, body: `{"render_error":"no survey"}` }
   }
 }

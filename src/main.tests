@@ -119,16 +119,18 @@ test "a run doesn't end while the service may be drawing a sheet that it gave up
   })
 }
 
-test "the wait between attempts doubles" {
+test "the wait between attempts doubles, up to 30 s" {
   with_service(() => {
-    for sheet in ["a", "b", "c", "d", "e", "f"] { Peers.script[sheet] = List.filled(5, Act.crash) }
+    for sheet in ["a", "b", "c", "d", "e", "f"] { Peers.script[sheet] = List.filled(8, Act.crash) }
     Peers.limit = 6
-    expect run_command("job.json out --workers 6 --attempts 6").exit_code == 0
+    expect run_command("job.json out --workers 6 --attempts 9").exit_code == 0
 
     // Each attempt takes a second, and each wait is shortened by up to half.
-    times = times_requested("a")
-    for index, longest in [1s, 2s, 4s, 8s, 16s] {
-      expect longest / 2 <= times[index + 1] - times[index] - 1s <= longest + 100ms
+    for sheet in ["a", "b", "c", "d", "e", "f"] {
+      times = times_requested(sheet)
+      for index, longest in [1s, 2s, 4s, 8s, 16s, 30s, 30s, 30s] {
+        expect longest / 2 <= times[index + 1] - times[index] - 1s <= longest + 100ms
+      }
     }
   })
 }
@@ -149,11 +151,13 @@ test "a slow render finishes if the timeout allows it" {
   })
 }
 
-test "a busy service gets no renders until its pause is over" {
+test "a busy service gets no renders until its pause is over, or for 5 minutes" {
+  (asked, pause) = each((20s, 20s), (24h, 5m))
   with_service(() => {
+    Peers.pause = asked
     Peers.script["a"] = [:ask_for_pause]
     expect run_command(command).exit_code == 0
-    expect Peers.requests[2].1 - times_requested("a")[0] >= 20s
+    expect pause <= Peers.requests[2].1 - times_requested("a")[0] <= pause + 100ms
   })
 }
 

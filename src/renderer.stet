@@ -43,6 +43,21 @@ pub fn Renderer.draw(
   deadline: Moment,
   timeout: Duration,
 ) -> Drawing {
+  claim web.Client.send.calls.size == 1
+  claim if succeeds { result.sheet == sheet.name }
+
+  // A render only counts as ended if the service answered, or the request never left.
+  claim if fails Failure(failure) {
+    failure.trouble is :in_doubt or any web.Client.send(_, _, _) returned sent {
+      sent is :response(_) | :too_large(200, _) | :not_sent(_) | :invalid(_)
+    }
+  }
+
+  // The service can't stall a run for more than 5 minutes at a time.
+  claim if fails Failure(failure) {
+    if failure.trouble is :busy(pause) { pause <= 5m }
+  }
+
   request = RenderRequest {
     region,
     sheet: sheet.name,
@@ -97,6 +112,13 @@ fn read_response(response: web.Response, sheet: Str) -> Drawing {
 // A 5xx may come from a gateway that gave up on a render that's still running. So only the
 // service's own 500, or a 503 that asks for a pause, shows that nothing is being drawn.
 fn trouble_of(status: u16, is_explained: Bool, pause: Duration?) -> Trouble {
+  claim if status >= 500 and result is not :in_doubt {
+    (status == 500 and is_explained) or (status == 503 and pause is not none)
+  }
+
+  // A fault of the service never fails a sheet at once.
+  claim if result is :refused { 300 <= status < 500 and status != 408 and status != 429 }
+
   match status {
     408 => :stopped
     429 => :busy(pause else 1s)

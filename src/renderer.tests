@@ -30,8 +30,30 @@ test "a render is in doubt unless the answer shows that it has ended" {
   expect trouble_after(web.reply(429)) == :busy(1s)
 }
 
+test "a call that broke off is in doubt, unless it never left" {
+  expect trouble_after(:canceled(none)) == :in_doubt
+  expect trouble_after(:lost(:no_response)) == :in_doubt
+  expect trouble_after(:truncated(200, :timed_out)) == :in_doubt
+  expect trouble_after(:too_large(502, :body)) == :in_doubt
+  expect trouble_after(:not_sent(:timed_out)) == :stopped
+}
+
+test "a busy service gets the pause that it asks for, up to 5 minutes" {
+  (asked, pause) = each(
+    ("0", 0s),
+    ("299", 299s),
+    ("300", 5m),
+    ("301", 5m),
+    ("30000", 5m),
+    ("Fri, 31 Dec 9999 23:59:59 GMT", 5m),
+    ("Thu, 01 Jan 1970 00:00:00 GMT", 0s),
+  )
+  expect trouble_after(web.reply(each(429, 503), headers: [("retry-after", asked)])) == :busy(pause)
+}
+
 test "a refusal is final" {
-  expect trouble_after(web.reply(each(301, 400, 404, 422))) == :refused
+  expect trouble_after(web.reply(each(300, 301, 400, 404, 422, 499))) == :refused
+  expect trouble_after(:too_large(200, :body)) == :refused
 }
 
 test "a drawing that's wrong isn't accepted" {

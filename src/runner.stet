@@ -157,6 +157,22 @@ fn new_lease(timeout: Duration) -> (Lease, MonotonicTime) {
 }
 
 fn Run.handle_failure(self, render: Render, failure: Failure) -> Ending {
+  // A sheet is given up on exactly when it's refused, or has used all of its attempts.
+  claim if succeeds {
+    (result is :failed) == (failure.trouble is :refused or render.attempt >= @policy.attempts)
+  }
+
+  claim if succeeds { result is not :finished }
+  claim if succeeds and result is :retry_at(due) {
+    any Clock.monotonic returned now { due <= now + 30s }
+  }
+
+  // Renders are paused when the service asks, and for as long as it asks.
+  claim if failure.trouble is :busy(_) { Progress.pause_until called }
+  claim before Progress.pause_until(time) {
+    failure.trouble is :busy(pause) and last Clock.monotonic returned now and time == now + pause
+  }
+
   if failure.trouble is :busy(pause) { Progress.pause_until(Clock.monotonic() + pause) }
 
   summary = "{@plan.sheets[render.sheet].name} (attempt {render.attempt} of {@policy.attempts})"
