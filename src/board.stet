@@ -56,10 +56,30 @@ pub type Board {
       }
   }
 
-  // A pause is never cut short.
+  // **Its own renders.** Only the end of a render frees a worker or fails a sheet, and only the
+  // start of one uses up an attempt. Each of those methods claims to leave the other sheets alone.
+  claim every method except [end_render] {
+    every index, state in old @sheets {
+      (@sheets[index] is :failed) == (state is :failed)
+        and if state is :drawing { @sheets[index] is :drawing }
+    }
+  }
+
+  claim every method except [next_render] {
+    every index, turn in old @turns { @turns[index].attempts == turn.attempts }
+  }
+
+  // A pause is never cut short, and the job and the limit never change.
   claim every method { @paused_until >= old @paused_until }
+  claim every method { identical(@plan, old @plan) and @workers == old @workers }
 
 pub fn Board.new(take plan: Plan, workers: Limit, now: MonotonicTime) -> Board {
+  claim identical(result.plan, plan) and result.workers == workers
+  claim every state in result.sheets { state is :waiting }
+  claim every turn in result.turns { turn.attempts == 0 }
+  claim not result.edges.any(state => state is not :waiting)
+  claim not result.exports.any(state => state is not :waiting)
+
   sheets = List.filled(plan.sheets.size, SheetState.waiting)
   edges = List.filled(plan.edges.size, StepState.waiting)
   exports = List.filled(plan.exports.size, StepState.waiting)
@@ -80,7 +100,28 @@ pub fn Board.next_render(edit self, now: MonotonicTime) -> Order {
     (old @sheets)[render.sheet] is :waiting and @sheets[render.sheet] is :drawing
   }
 
-  claim if result is :start(_) { now >= @paused_until }
+  claim if result is :start(render) {
+    @sheets == (old @sheets).with_item_at(render.sheet, :drawing)
+      and render.attempt == (old @turns)[render.sheet].attempts + 1
+      and render.attempt == @turns[render.sheet].attempts
+      and every other, turn in old @turns { other == render.sheet or @turns[other] == turn }
+  } else {
+    identical(self, old self)
+  }
+
+  claim if result is :start(render) { now >= @paused_until and now >= @turns[render.sheet].due }
+
+  // **No sheet is left behind.** A free worker isn't sent away while a sheet waits, and isn't kept
+  // idle past the time when one may start.
+  claim if result is :stop {
+    not @sheets.has(:waiting) or @sheets.count(state => state is :drawing) == @workers
+  }
+
+  claim if result is :wait_until(time) {
+    time > now and every index, state in @sheets {
+      if state is :waiting { time <= max(@paused_until, @turns[index].due) }
+    }
+  }
 
   if not @sheets.has(:waiting) { return :stop }
   if @sheets.count(state => state is :drawing) >= @workers { return :stop }
@@ -95,6 +136,14 @@ pub fn Board.next_render(edit self, now: MonotonicTime) -> Order {
 // The sheet with the fewest attempts goes first, so one that keeps failing can't crowd out the
 // rest.
 fn Board.first_in_line(self, now: MonotonicTime) -> Size? {
+  claim if result is some(sheet) {
+    sheet < @sheets.size and @sheets[sheet] is :waiting and @turns[sheet].due <= now
+  } else {
+    every sheet, state in @sheets {
+      if state is :waiting { @turns[sheet].due > now }
+    }
+  }
+
   var best: Size? = none
   for sheet, state in @sheets {
     if state is not :waiting or @turns[sheet].due > now { continue }
@@ -107,8 +156,21 @@ fn Board.first_in_line(self, now: MonotonicTime) -> Size? {
 }
 
 fn Board.earliest_due(self) -> MonotonicTime {
+  claim any sheet, state in @sheets { state is :waiting and @turns[sheet].due == result }
+  claim every sheet, state in @sheets {
+    if state is :waiting { result <= @turns[sheet].due }
+  }
+
   var times = List<MonotonicTime>()
   for sheet, state in @sheets {
+    invariant every time in times {
+      any seen in 0..sheet { @sheets[seen] is :waiting and @turns[seen].due == time }
+    }
+
+    invariant every seen in 0..sheet {
+      if @sheets[seen] is :waiting { times.has(@turns[seen].due) }
+    }
+
     if state is :waiting { times.push(@turns[sheet].due) }
   }
 
@@ -122,6 +184,13 @@ pub fn Board.end_render(edit self, sheet: Size, ending: Ending) {
   require sheet < @sheets.size and @sheets[sheet] is :drawing
   claim (@sheets[sheet] is :finished) == (ending is :finished)
   claim (@sheets[sheet] is :failed) == (ending is :failed)
+  claim if ending is :retry_at(due) { @sheets[sheet] is :waiting and @turns[sheet].due == due }
+
+  // No other sheet is touched.
+  claim every other in 0..@sheets.size {
+    other == sheet
+      or (@sheets[other] == (old @sheets)[other] and @turns[other] == (old @turns)[other])
+  }
 
   match ending {
     :finished => @sheets[sheet] = :finished

@@ -32,6 +32,13 @@ const render_ended = tasks.Notify.new()
 // Returns the board as the run left it. After a cancel or a failure, work that has begun is
 // finished and saved, and nothing new begins.
 pub fn Run.carry_out(self, take start: Board) -> Board {
+  // The service is only called, and a render only started or ended, where the claims below apply.
+  claim never uses network except [Renderer.draw]
+  claim never uses Renderer.draw except [Run.draw_and_save]
+  claim never uses Run.draw_and_save except [Run.attempt]
+  claim never uses Progress.end_render except [Run.attempt]
+  claim never uses Run.attempt except [Run.work]
+
   // No render starts until the pause for earlier runs is on the board.
   claim before Run.work(_) { Run.wait_out_earlier_runs returned _ }
 
@@ -64,6 +71,9 @@ fn Run.wait_out_earlier_runs(self) {
 }
 
 fn Run.work(self) {
+  // A worker only attempts the render that it was just handed.
+  claim before Run.attempt(_, render) { last Progress.next_render returned :start(render) }
+
   while not tasks.is_canceled() {
     now = Clock.monotonic()
     match Progress.next_render(now) {
@@ -75,6 +85,17 @@ fn Run.work(self) {
 }
 
 fn Run.attempt(self, render: Render) {
+  // It asks for one render, and the board is only told how that one went.
+  claim Renderer.draw.calls.size <= 1 and Progress.end_render.calls.size <= 1
+  claim before Progress.end_render(sheet, ending) {
+    sheet == render.sheet
+      and last Run.draw_and_save(_, render) returned outcome
+      and outcome.ending == ending
+  }
+
+  // Unless the run is stopping, the worker is always freed.
+  claim if succeeds { Progress.end_render called or sleep_until returned false }
+
   // A render that's in doubt keeps its worker and its lease until it's surely over.
   claim before Progress.end_render(_, _) { has_waited_out_doubt() }
   claim before Folder.remove_lease(_, removed) {
@@ -123,6 +144,18 @@ fn Run.draw_and_save(self, render: Render) -> Outcome {
 
   claim if succeeds and result.in_doubt_until is none {
     every Renderer.draw failed failure { failure.trouble is not :in_doubt }
+  }
+
+  // **Its own renders.** A sheet only fails for good if this render of it failed, and was refused
+  // or was its last attempt.
+  claim before Renderer.draw(_, region, asked, _, timeout) {
+    region == @plan.region and asked == @plan.sheets[render.sheet] and timeout == @policy.timeout
+  }
+
+  claim if succeeds and result.ending is :failed {
+    any Renderer.draw(_, _, _, _, _) failed failure {
+      failure.trouble is :refused or render.attempt >= @policy.attempts
+    }
   }
 
   // A sheet only counts as finished once its drawing is saved.
