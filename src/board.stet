@@ -43,6 +43,15 @@ pub type Board {
     }
   }
 
+  // The same, without relying on the export's own list of edges.
+  claim every index, export in @plan.exports {
+    if @exports[index] is not :waiting {
+      every at, edge in @plan.edges {
+        if export.sheets.has(edge.first) and export.sheets.has(edge.second) { @edges[at] is :done }
+      }
+    }
+  }
+
   // **Once.** Work is only handed out while it's waiting, and it never goes back to that.
   claim every method {
     (every index, state in old @sheets {
