@@ -6,6 +6,17 @@ import ./plan { Plan }
 import ./svg
 
 pub fn stitch_edge(plan: Plan, folder: Folder, index: Size) -> Seam {
+  // What's saved is the seam between the saved drawings of the edge's own two sheets.
+  claim before Folder.save_edge(_, _, saved) {
+    any Folder.load_sheet(_, first_name) returned first {
+      any Folder.load_sheet(_, second_name) returned second {
+        first_name == plan.sheets[plan.edges[index].first].name
+          and second_name == plan.sheets[plan.edges[index].second].name
+          and saved == drawing.stitch(first, second, plan.edges[index].direction)
+      }
+    }
+  }
+
   edge = plan.edges[index]
   first = folder.load_sheet(plan.sheets[edge.first].name)
   second = folder.load_sheet(plan.sheets[edge.second].name)
@@ -17,6 +28,17 @@ pub fn stitch_edge(plan: Plan, folder: Folder, index: Size) -> Seam {
 // Reading a file doesn't let other tasks run, so this yields after each one. Otherwise a large
 // export could make the renders that are under way time out.
 pub fn write_export(plan: Plan, folder: Folder, index: Size) {
+  // An export is only saved after all of its edges were read back, and it reads all of its sheets.
+  claim before Folder.save_export(_, _, _) {
+    every edge in plan.exports[index].edges { Folder.load_edge(_, plan.edge_name(edge)) returned _ }
+  }
+
+  claim if succeeds {
+    every sheet in plan.exports[index].sheets {
+      Folder.load_sheet(_, plan.sheets[sheet].name) returned _
+    }
+  }
+
   export = plan.exports[index]
   var moves = Map<Size, Moves>()
   for inner in export.edges {

@@ -65,6 +65,18 @@ pub type Board {
       }
   }
 
+  // **Done means reported.** The board never decides by itself that some work is done.
+  claim every method except [end_render, restore_sheet] {
+    every index, state in @sheets {
+      if state is :finished { (old @sheets)[index] is :finished }
+    }
+  }
+
+  claim every method except [finish_step, restore_step] {
+    (every index, state in @edges { (state is :done) == ((old @edges)[index] is :done) })
+      and every index, state in @exports { (state is :done) == ((old @exports)[index] is :done) }
+  }
+
   // **Its own renders.** Only the end of a render frees a worker or fails a sheet, and only the
   // start of one uses up an attempt. Each of those methods claims to leave the other sheets alone.
   claim every method except [end_render] {
@@ -285,6 +297,12 @@ pub fn Board.finish_step(edit self, step: Step) {
   require match step {
     :stitch(edge) => edge < @edges.size and @edges[edge] is :started
     :write(export) => export < @exports.size and @exports[export] is :started
+  }
+
+  claim match step {
+    :stitch(edge) => @edges == (old @edges).with_item_at(edge, :done) and @exports == old @exports
+    :write(export) =>
+      @exports == (old @exports).with_item_at(export, :done) and @edges == old @edges
   }
 
   match step {

@@ -8,12 +8,26 @@ import io
 import json
 import settings
 import sockets
+import ./assembly
 import ./board { Board, Limit }
-import ./folder
+import ./folder { Folder }
 import ./plan { Job, Plan }
-import ./renderer
+import ./renderer { Renderer }
 import ./resume
 import ./runner { Policy, Run }
+
+// Each call below is only made from the one function whose claims say when it may be.
+claim never uses network except [Renderer.draw]
+claim never uses Renderer.draw except [Run.draw_and_save]
+claim never uses Run.draw_and_save except [Run.attempt]
+claim never uses runner.Progress.end_render except [Run.attempt]
+claim never uses Run.attempt except [Run.work]
+claim never uses Folder.save_edge except [assembly.stitch_edge]
+claim never uses Folder.save_export except [assembly.write_export]
+claim never uses assembly.stitch_edge except [Run.perform]
+claim never uses assembly.write_export except [Run.perform]
+claim never uses Run.perform except [Run.take_next_step]
+claim never uses runner.Progress.finish_step except [Run.take_next_step]
 
 // After a signal, the run gets this long beyond the timeout of its last render.
 const time_to_save: Duration = 1m

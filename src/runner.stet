@@ -32,13 +32,6 @@ const render_ended = tasks.Notify.new()
 // Returns the board as the run left it. After a cancel or a failure, work that has begun is
 // finished and saved, and nothing new begins.
 pub fn Run.carry_out(self, take start: Board) -> Board {
-  // The service is only called, and a render only started or ended, where the claims below apply.
-  claim never uses network except [Renderer.draw]
-  claim never uses Renderer.draw except [Run.draw_and_save]
-  claim never uses Run.draw_and_save except [Run.attempt]
-  claim never uses Progress.end_render except [Run.attempt]
-  claim never uses Run.attempt except [Run.work]
-
   // No render starts until the pause for earlier runs is on the board.
   claim before Run.work(_) { Run.wait_out_earlier_runs returned _ }
 
@@ -223,15 +216,7 @@ fn Run.handle_failure(self, render: Render, failure: Failure) -> Ending {
 
 fn Run.assemble(self) {
   while not tasks.is_canceled() {
-    var next: Step? = none
-    _ = render_ended.wait_until(() => {
-      next = Progress.next_step()
-      next is not none or Progress.is_at_rest()
-    })
-
-    step = next else break
-    tasks.uncanceled(forever, () => @perform(step))
-    Progress.finish_step(step)
+    if not @take_next_step() { break }
   }
 
   if tasks.is_canceled() {
@@ -239,7 +224,41 @@ fn Run.assemble(self) {
   }
 }
 
+// Waits for a step to be ready, and carries it out. Returns false if there won't be one.
+fn Run.take_next_step(self) -> Bool {
+  // Only the step that the board handed out is performed, and only once.
+  claim before Run.perform(_, step) { Progress.next_step returned some(step) }
+  claim Run.perform.calls.size <= 1
+
+  // The board is told that a step is done when it has been performed, and not before.
+  claim before Progress.finish_step(step) { Run.perform(_, step) returned _ }
+  claim if succeeds { result == Progress.finish_step called }
+
+  var next: Step? = none
+  _ = render_ended.wait_until(() => {
+    next = Progress.next_step()
+    next is not none or Progress.is_at_rest()
+  })
+
+  step = next else return false
+  tasks.uncanceled(forever, () => @perform(step))
+  Progress.finish_step(step)
+  true
+}
+
 fn Run.perform(self, step: Step) {
+  // It saves the step's own file and no other, and doesn't return until it has.
+  claim Folder.save_edge.calls.size + Folder.save_export.calls.size <= 1
+  claim before Folder.save_edge(_, name, _) {
+    step is :stitch(edge) and name == @plan.edge_name(edge)
+  }
+
+  claim before Folder.save_export(_, name, _) {
+    step is :write(export) and name == @plan.exports[export].name
+  }
+
+  claim if succeeds { Folder.save_edge returned _ or Folder.save_export returned _ }
+
   match step {
     :stitch(edge) => {
       seam = assembly.stitch_edge(@plan, @folder, edge)
