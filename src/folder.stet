@@ -86,33 +86,67 @@ pub fn Folder.edge_file(self, name: Str) -> Path { "{@root}/progress/edges/{name
 pub fn Folder.export_file(self, name: Str) -> Path { "{@root}/exports/{name}.svg" }
 fn Folder.lease_file(self, name: Str) -> Path { "{@root}/progress/leases/{name}.json" }
 
+// `io.save` writes a file whole or not at all, and a durable one survives a power cut.
+spec fn was_saved(file: Path, contents: [u8]) -> Bool {
+  io.save(file, contents, durable: true) returned _
+}
+
+spec fn was_read(file: Path) -> Bool { io.read(file) returned _ }
+
 pub fn Folder.save_sheet(self, name: Str, take drawing: Drawing) {
+  claim if succeeds {
+    was_saved(@sheet_file(name), json.encode(SavedSheet { drawing }))
+  }
+
   io.save(@sheet_file(name), json.encode(SavedSheet { drawing }))
 }
 
-pub fn Folder.load_sheet(self, name: Str) -> Drawing { load<SavedSheet>(@sheet_file(name)).drawing }
+pub fn Folder.load_sheet(self, name: Str) -> Drawing {
+  claim if succeeds { was_read(@sheet_file(name)) }
+
+  load<SavedSheet>(@sheet_file(name)).drawing
+}
 
 pub fn Folder.save_edge(self, name: Str, seam: Seam) {
+  claim if succeeds { was_saved(@edge_file(name), json.encode(SavedEdge { seam })) }
+
   io.save(@edge_file(name), json.encode(SavedEdge { seam }))
 }
 
-pub fn Folder.load_edge(self, name: Str) -> Seam { load<SavedEdge>(@edge_file(name)).seam }
+pub fn Folder.load_edge(self, name: Str) -> Seam {
+  claim if succeeds { was_read(@edge_file(name)) }
+
+  load<SavedEdge>(@edge_file(name)).seam
+}
 
 pub fn Folder.save_export<E>(
   self,
   name: Str,
   fill: fn(fn([u8]) fails io.Error) fails E | io.Error,
 ) {
+  claim if succeeds {
+    io.save_with(path: @export_file(name), durable: true) returned _
+  } except [fill]
+
   io.save_with(@export_file(name), fill)
 }
 
 pub fn Folder.save_lease(self, sheet: Str, lease: Lease) {
+  claim if succeeds { was_saved(@lease_file(sheet), json.encode(lease)) }
+
   io.save(@lease_file(sheet), json.encode(lease))
 }
 
 pub fn Folder.load_lease(self, sheet: Str) -> Lease? {
+  claim if succeeds and result is none { io.exists(@lease_file(sheet)) returned false }
+  claim if succeeds and result is not none { was_read(@lease_file(sheet)) }
+
   if io.exists(@lease_file(sheet)) { load<Lease>(@lease_file(sheet)) } else { none }
 }
 
 // If a power cut brings the lease back, the next run only waits longer than it had to.
-pub fn Folder.remove_lease(self, sheet: Str) { io.remove(@lease_file(sheet), durable: false) }
+pub fn Folder.remove_lease(self, sheet: Str) {
+  claim before io.remove(removed, _) { removed == @lease_file(sheet) }
+
+  io.remove(@lease_file(sheet), durable: false)
+}

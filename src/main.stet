@@ -22,12 +22,27 @@ claim never uses Renderer.draw except [Run.draw_and_save]
 claim never uses Run.draw_and_save except [Run.attempt]
 claim never uses runner.Progress.end_render except [Run.attempt]
 claim never uses Run.attempt except [Run.work]
+claim never uses Folder.save_sheet except [Run.draw_and_save]
+claim never uses Folder.remove_lease except [Run.attempt]
 claim never uses Folder.save_edge except [assembly.stitch_edge]
 claim never uses Folder.save_export except [assembly.write_export]
 claim never uses assembly.stitch_edge except [Run.perform]
 claim never uses assembly.write_export except [Run.perform]
 claim never uses Run.perform except [Run.take_next_step]
 claim never uses runner.Progress.finish_step except [Run.take_next_step]
+claim never uses Board.restore_sheet except [resume.saved_board]
+claim never uses Board.restore_step except [resume.saved_board]
+
+// Nothing else writes a file, and only leases are ever removed.
+claim never uses files except [
+  files.read,
+  folder.open,
+  Folder.save_sheet,
+  Folder.save_edge,
+  Folder.save_export,
+  Folder.save_lease,
+  Folder.remove_lease,
+]
 
 // After a signal, the run gets this long beyond the timeout of its last render.
 const time_to_save: Duration = 1m

@@ -135,6 +135,9 @@ spec fn are_named(chosen: Set<Size>, names: [Name], sheets: [Sheet]) -> Bool {
 
 // No sheet's name has a plus, so no two edges have the same name.
 pub fn Plan.edge_name(self, edge: Size) -> Text {
+  require edge < @edges.size
+  claim never panics
+
   "{@sheets[@edges[edge].first].name}+{@sheets[@edges[edge].second].name}"
 }
 

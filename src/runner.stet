@@ -151,8 +151,14 @@ fn Run.draw_and_save(self, render: Render) -> Outcome {
     }
   }
 
-  // A sheet only counts as finished once its drawing is saved.
+  // A sheet only counts as finished once the service's drawing of it is saved, under its own name.
   claim if succeeds and result.ending is :finished { Folder.save_sheet returned _ }
+  claim before Folder.save_sheet(_, name, saved) {
+    name == @plan.sheets[render.sheet].name and Renderer.draw returned saved
+  }
+
+  // A render that succeeded is never thrown away.
+  claim if succeeds and result.ending is not :finished { Renderer.draw failed _ }
 
   sheet = @plan.sheets[render.sheet]
   (lease, surely_over) = new_lease(@policy.timeout)
