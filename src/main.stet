@@ -70,6 +70,14 @@ table Exit      | code: u8 {
 fn complain(exit: Exit, message: LogLine) -> u8 { io.report(exit.code, "sheets: {message}") }
 
 fn run_job(options: Options) -> u8 {
+  // The run has the operator's limits, and begins from what's saved in the folder.
+  claim before Run.carry_out(run, start) {
+    start.workers == options.workers
+      and run.policy == Policy { attempts: options.attempts, timeout: options.timeout }
+      and identical(start.plan, run.plan)
+      and any resume.saved_board(_, _, _) returned saved { identical(saved, start) }
+  }
+
   url = (settings.url("RENDER_URL") catch e { return complain(:cannot_start, "{e}") })
     else return complain(:cannot_start, "RENDER_URL isn't set")
   service = renderer.at(url) catch e { return complain(:cannot_start, "{e}") }

@@ -16,23 +16,69 @@ pub Orphans is Shown {
 }
 
 pub fn saved_board(plan: Plan, folder: Folder, workers: Limit) -> Board {
+  claim if succeeds { identical(result.plan, plan) and result.workers == workers }
+
+  // Work begins as done if its file was found, so it isn't done again, and otherwise as waiting.
+  claim if succeeds { has_saved_sheets(result, folder, plan.sheets.size) }
+  claim if succeeds { has_saved_edges(result, folder, plan.edges.size) }
+  claim if succeeds { has_saved_exports(result, folder, plan.exports.size) }
+
   var board = Board(plan, workers, Clock.monotonic()), orphans = List<Text>()
   for index, sheet in plan.sheets {
+    invariant identical(board.plan, plan) and board.workers == workers
+    invariant has_saved_sheets(board, folder, index)
+    invariant has_saved_edges(board, folder, 0) and has_saved_exports(board, folder, 0)
+
     if io.exists(folder.sheet_file(sheet.name)) { board.restore_sheet(index) }
   }
 
   for index in 0..plan.edges.size {
+    invariant identical(board.plan, plan) and board.workers == workers
+    invariant has_saved_sheets(board, folder, plan.sheets.size)
+    invariant if orphans.is_empty() { has_saved_edges(board, folder, index) }
+    invariant has_saved_exports(board, folder, 0)
+
     file = folder.edge_file(plan.edge_name(index))
     if io.exists(file) and not board.restore_step(:stitch(index)) { orphans.push("{file}") }
   }
 
   for index, export in plan.exports {
+    invariant identical(board.plan, plan) and board.workers == workers
+    invariant has_saved_sheets(board, folder, plan.sheets.size)
+    invariant if orphans.is_empty() { has_saved_edges(board, folder, plan.edges.size) }
+    invariant if orphans.is_empty() { has_saved_exports(board, folder, index) }
+
     file = folder.export_file(export.name)
     if io.exists(file) and not board.restore_step(:write(index)) { orphans.push("{file}") }
   }
 
   if not orphans.is_empty() { fail Orphans { files: orphans } }
   board
+}
+
+// In each of these, the first `count` have been looked for, and the rest are still waiting.
+spec fn has_saved_sheets(board: Board, folder: Folder, count: Int) -> Bool {
+  every index, state in board.sheets {
+    file = folder.sheet_file(board.plan.sheets[index].name)
+    (state is :finished and io.exists(file) returned true)
+      or (state is :waiting and (index >= count or io.exists(file) returned false))
+  }
+}
+
+spec fn has_saved_edges(board: Board, folder: Folder, count: Int) -> Bool {
+  every index, state in board.edges {
+    file = folder.edge_file(board.plan.edge_name(index))
+    (state is :done and io.exists(file) returned true)
+      or (state is :waiting and (index >= count or io.exists(file) returned false))
+  }
+}
+
+spec fn has_saved_exports(board: Board, folder: Folder, count: Int) -> Bool {
+  every index, state in board.exports {
+    file = folder.export_file(board.plan.exports[index].name)
+    (state is :done and io.exists(file) returned true)
+      or (state is :waiting and (index >= count or io.exists(file) returned false))
+  }
 }
 
 // Returns how long the service may go on drawing what earlier runs asked for.
