@@ -65,8 +65,20 @@ fn Crossing.rank(self) -> (Int, Str, Int) { (Int(@kind), @id, @offset) }
 
 // Branches of one line that end at the same point make one crossing.
 fn Drawing.crossings(self, side: Side) -> List<Crossing> {
+  claim every end in result { ends_at(@lines, side, end) }
+  claim every end: Crossing {
+    if ends_at(@lines, side, end) { result.has(end) }
+  }
+
+  claim is_in_order(result)
+
   var found = List<Crossing>()
-  for line in @lines {
+  for at, line in @lines {
+    invariant every end in found { ends_at(@lines, side, end) }
+    invariant every end: Crossing {
+      if ends_at(@lines[..at], side, end) { found.has(end) }
+    }
+
     for index in [0, line.points.size - 1] {
       if line.crossing_at(index, side) is some(crossing) { found.push(crossing) }
     }
@@ -77,14 +89,93 @@ fn Drawing.crossings(self, side: Side) -> List<Crossing> {
   found
 }
 
+// Whether one of these lines starts or ends at this place on this side, away from the corners.
+spec fn ends_at(lines: [Line], side: Side, end: Crossing) -> Bool {
+  any line in lines {
+    line.kind == end.kind
+      and line.id == end.id
+      and (lies_at(line.points[0], side, end.offset)
+        or lies_at(line.points[line.points.size - 1], side, end.offset))
+  }
+}
+
+spec fn lies_at(point: Point, side: Side, offset: Int) -> Bool {
+  (x, y) = point
+  0 < offset < 1000 and match side {
+    :north => y == 0 and x == offset
+    :east => x == 1000 and y == offset
+    :south => y == 1000 and x == offset
+    :west => x == 0 and y == offset
+  }
+}
+
+spec fn is_in_order(ends: [Crossing]) -> Bool {
+  every later in 0..ends.size {
+    every earlier in 0..later { ends[earlier].rank() < ends[later].rank() }
+  }
+}
+
+spec fn could_join(one: Crossing, other: Crossing) -> Bool {
+  one.kind == other.kind and one.id == other.id and -10 <= one.offset - other.offset <= 10
+}
+
+spec fn is_either_joined(joins: [Join], one: Crossing, other: Crossing) -> Bool {
+  any join in joins { join.first == one or join.second == other }
+}
+
+// No end is joined twice, and no two joins of one line cross each other.
+spec fn are_untangled(joins: [Join]) -> Bool {
+  every later in 0..joins.size {
+    every earlier in 0..later {
+      joins[earlier].first.rank() < joins[later].first.rank()
+        and joins[earlier].second.rank() < joins[later].second.rank()
+    }
+  }
+}
+
 pub fn stitch(first: Drawing, second: Drawing, direction: Direction) -> Seam {
+  spec side = if direction is :east { Side.east } else { Side.south }
+  spec facing = if direction is :east { Side.west } else { Side.north }
+
+  // **No wrong join.** A join has an end from each sheet, close together, of one road or river.
+  claim every join in result.joins {
+    ends_at(first.lines, side, join.first)
+      and ends_at(second.lines, facing, join.second)
+      and could_join(join.first, join.second)
+  }
+
+  // **No missed join.** Two ends that could be joined are never both left loose.
+  claim every one: Crossing {
+    every other: Crossing {
+      if ends_at(first.lines, side, one)
+          and ends_at(second.lines, facing, other)
+          and could_join(one, other) {
+        is_either_joined(result.joins, one, other)
+      }
+    }
+  }
+
+  // **No lost end.** Every end along the edge is joined, or else reported as loose.
+  claim every end: Crossing {
+    if ends_at(first.lines, side, end) {
+      result.loose_ends.has(end) or any join in result.joins { join.first == end }
+    }
+  }
+
+  claim every end: Crossing {
+    if ends_at(second.lines, facing, end) {
+      result.loose_ends.has(end) or any join in result.joins { join.second == end }
+    }
+  }
+
+  claim are_untangled(result.joins)
+
   (first_side, second_side) = touching_sides(direction)
   pair_up(first.crossings(first_side), second.crossings(second_side))
 }
 
 // Pairs two sorted lists in order, so a river that crosses several times isn't tangled.
 fn pair_up(firsts: [Crossing], seconds: [Crossing]) -> Seam {
-  // **No wrong join.** A join has an end from each sheet, close together, of one road or river.
   claim every join in result.joins {
     firsts.has(join.first)
       and seconds.has(join.second)
@@ -93,11 +184,52 @@ fn pair_up(firsts: [Crossing], seconds: [Crossing]) -> Seam {
       and -10 <= join.first.offset - join.second.offset <= 10
   }
 
+  claim every end in firsts {
+    result.loose_ends.has(end) or any join in result.joins { join.first == end }
+  }
+
+  claim every end in seconds {
+    result.loose_ends.has(end) or any join in result.joins { join.second == end }
+  }
+
+  claim if is_in_order(firsts) and is_in_order(seconds) { are_untangled(result.joins) }
+  claim if is_in_order(firsts) and is_in_order(seconds) {
+    every one in firsts {
+      every other in seconds {
+        if could_join(one, other) { is_either_joined(result.joins, one, other) }
+      }
+    }
+  }
+
   // There are as many ends after stitching as before it.
   claim 2 * result.joins.size + result.loose_ends.size == firsts.size + seconds.size
 
   var joins = List<Join>(), loose_ends = List<Crossing>(), i = 0, j = 0
   while i < firsts.size and j < seconds.size {
+    invariant i <= firsts.size and j <= seconds.size
+    invariant every a in 0..i {
+      loose_ends.has(firsts[a]) or any join in joins { join.first == firsts[a] }
+    }
+
+    invariant every b in 0..j {
+      loose_ends.has(seconds[b]) or any join in joins { join.second == seconds[b] }
+    }
+
+    invariant every join in joins {
+      firsts[..i].has(join.first) and seconds[..j].has(join.second)
+    }
+
+    invariant if is_in_order(firsts) and is_in_order(seconds) { are_untangled(joins) }
+    invariant if is_in_order(firsts) and is_in_order(seconds) {
+      every a in 0..firsts.size {
+        every b in 0..seconds.size {
+          if (a < i or b < j) and could_join(firsts[a], seconds[b]) {
+            is_either_joined(joins, firsts[a], seconds[b])
+          }
+        }
+      }
+    }
+
     first = firsts[i]
     second = seconds[j]
     is_close = (first.offset - second.offset).abs() <= tolerance
