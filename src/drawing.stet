@@ -256,6 +256,26 @@ pub type Moves = Map<(Side, Crossing), Offset>
 
 // Returns the moves of the edge's first sheet and its second.
 pub fn Seam.moves(self, direction: Direction) -> (Moves, Moves) {
+  spec side = if direction is :east { Side.east } else { Side.south }
+  spec facing = if direction is :east { Side.west } else { Side.north }
+
+  // **The ends meet.** Both ends of a join move to their midpoint, and nothing else moves.
+  claim if are_untangled(@joins) {
+    every join in @joins {
+      midpoint = (join.first.offset + join.second.offset) / 2
+      result.0.get((side, join.first)) == midpoint
+        and result.1.get((facing, join.second)) == midpoint
+    }
+  }
+
+  claim every key, _ in result.0 {
+    any join in @joins { key == (side, join.first) }
+  }
+
+  claim every key, _ in result.1 {
+    any join in @joins { key == (facing, join.second) }
+  }
+
   (first_side, second_side) = touching_sides(direction)
   (
     Map.of(@joins, join => ((first_side, join.first), join.meeting_offset())),
@@ -264,13 +284,52 @@ pub fn Seam.moves(self, direction: Direction) -> (Moves, Moves) {
 }
 
 pub fn Drawing.move_ends(edit self, moves: Moves) {
+  // **No lost line.** Every line is kept, and only its ends move, to where `moves` says.
+  claim @lines.size == old @lines.size
+  claim every index, was in old @lines { is_moved(was, @lines[index], moves) }
+
   for edit line in @lines {
-    for index in [0, line.points.size - 1] {
-      for side in Side.all {
-        crossing = line.crossing_at(index, side) else continue
-        offset = moves.get((side, crossing)) else continue
-        line.points[index] = point_along(side, offset)
+    for index in [0, line.points.size - 1] { line.move_end(index, moves) }
+  }
+}
+
+fn Line.move_end(edit self, index: Size, moves: Moves) {
+  require index < @points.size
+  claim @kind == old @kind and @id == old @id
+  claim @points == (old @points).with_item_at(index, @points[index])
+  claim is_end_moved(old self, index, @points[index], moves)
+
+  for side in Side.all {
+    crossing = @crossing_at(index, side) else continue
+    offset = moves.get((side, crossing)) else continue
+    @points[index] = point_along(side, offset)
+    return
+  }
+}
+
+spec fn is_moved(was: Line, now: Line, moves: Moves) -> Bool {
+  now.kind == was.kind
+    and now.id == was.id
+    and now.points.size == was.points.size
+    and every index, point in now.points {
+      if index == 0 or index == now.points.size - 1 {
+        is_end_moved(was, index, point, moves)
+      } else {
+        point == was.points[index]
       }
     }
-  }
+}
+
+spec fn is_end_moved(was: Line, index: Int, now: Point, moves: Moves) -> Bool {
+  point = was.points.get(index) else return false
+  (x, y) = point
+  if lies_at(point, :north, x) { return now == (moved_offset(was, :north, x, moves), y) }
+  if lies_at(point, :south, x) { return now == (moved_offset(was, :south, x, moves), y) }
+  if lies_at(point, :east, y) { return now == (x, moved_offset(was, :east, y, moves)) }
+  if lies_at(point, :west, y) { return now == (x, moved_offset(was, :west, y, moves)) }
+  now == point
+}
+
+spec fn moved_offset(line: Line, side: Side, offset: Offset, moves: Moves) -> Offset {
+  moves.get((side, Crossing { kind: line.kind, id: line.id, offset })) else offset
 }
