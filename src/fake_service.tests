@@ -36,6 +36,7 @@ pub shared type Service {
   pub limit: Int = 2,
   pub clock_lag: Duration = 2s,
   pub pause: Duration = 20s,  // what `ask_for_pause` asks for
+  pub gap: Int = 4,           // how far apart neighbors draw a line
   pub script: Map<Text, List<Act>> = Map(),
   pub requests: List<(Text, Moment)> = [],
   pub most_at_once: Int = 0,
@@ -61,7 +62,7 @@ pub Service is Peers {
     @most_at_once = max(@most_at_once, @render_ends.size)
     expect @render_ends.size <= @limit  // The limit is never exceeded.
 
-    response_to(act, render, work, time_left, @pause)
+    @response_to(act, render, work, time_left)
   }
 }
 
@@ -72,12 +73,12 @@ table work_for(act: Act) -> Duration {
   :ask_for_pause or :refuse         => 0s
 }
 
-fn response_to(
+fn Service.response_to(
+  self,
   act: Act,
   render: RenderRequest,
   work: Duration,
   time_left: Duration,
-  pause: Duration,
 ) -> FakeResponse {
   delay_ms = work.ms() + 1
   match act {
@@ -85,17 +86,17 @@ fn response_to(
     :bad_gateway => FakeResponse { status: 502 }
     :hang => FakeResponse { status: 504, delay_ms: delay_ms + 60_000 }
     _ if work == time_left => FakeResponse { status: 504, delay_ms }
-    :draw | :draw_slowly => FakeResponse { body: json.encode(drawing_of(render)), delay_ms }
+    :draw | :draw_slowly => FakeResponse { body: json.encode(drawing_of(render, @gap)), delay_ms }
     :crash => FakeResponse { status: 500, body: `{"render_error":"out of ink"}`, delay_ms }
     :garble => FakeResponse { body: "<html>", delay_ms }
-    :ask_for_pause => FakeResponse { status: 503, headers: [("retry-after", "{pause.seconds()}")] }
+    :ask_for_pause => FakeResponse { status: 503, headers: [("retry-after", "{@pause.seconds()}")] }
     :refuse => FakeResponse { status: 422, body: `{"render_error":"no survey"}` }
   }
 }
 
-// A road runs along each row and a river down each column. Neighbors draw them 4 units apart.
-fn drawing_of(render: RenderRequest) -> Drawing {
-  road = Line { kind: :road, id: "M{render.row}", points: [(0, 304), (1000, 300)] }
-  river = Line { kind: :river, id: "R{render.column}", points: [(604, 0), (600, 1000)] }
+// A road runs along each row and a river down each column.
+fn drawing_of(render: RenderRequest, gap: Int) -> Drawing {
+  road = Line { kind: :road, id: "M{render.row}", points: [(0, 300 + gap), (1000, 300)] }
+  river = Line { kind: :river, id: "R{render.column}", points: [(600 + gap, 0), (600, 1000)] }
   Drawing { sheet: render.sheet, lines: [road, river] }
 }

@@ -15,9 +15,11 @@ test "a folder keeps its work, for one job and one run at a time" {
   expect open("out", job_for("vale")).load_sheet("a") == drawing
 }
 
-test "someone else's exports are left alone" {
-  io.make_folders("out/exports")
-  io.save("out/exports/north.svg", "precious")
+test "someone else's files are left alone" {
+  part: Path =
+    each("out/exports", "out/progress/sheets", "out/progress/edges", "out/progress/leases")
+  io.make_folders(part)
+  io.save("{part}/north.svg", "precious")
   expect open("out", job_for("vale")) fails Unusable.not_ours
 }
 

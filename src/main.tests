@@ -51,6 +51,64 @@ test "a refused sheet blocks only its own edges and exports" {
   })
 }
 
+test "a line with nothing to meet it is reported, is left as it was drawn, and blocks nothing" {
+  with_service(() => {
+    Peers.gap = 11
+    run = run_command(command)
+    expect run.exit_code == 0 and run.stdout.ends_with(all_done)
+    expect run.stdout.contains(
+      "stitched a+b: 0 joined, road M0 is loose at 300, road M0 is loose at 311\n"
+    )
+
+    east = export("east") else panic("no export")
+    expect east.count(`"611,0 600,1000"`) == 2
+  })
+}
+
+test "a sheet that no export needs is still rendered and stitched, and its failure counts" {
+  is_refused = each(false, true)
+  with_service(() => {
+    write_file("job.json", small_job.replace(`["a", "b"]`, `["a"]`))
+    if is_refused { Peers.script["b"] = [:refuse] }
+    run = run_command(command)
+    expect run.exit_code == if is_refused { 1 } else { 0 }
+    expect run.stdout.contains("stitched a+b") == not is_refused
+    expect export("both") is not none
+  })
+}
+
+test "the defaults are 4 workers, 4 attempts and 60 s" {
+  with_service(() => {
+    Peers.limit = 4
+    Peers.script["a"] = List.filled(5, Act.hang)
+    expect run_command("job.json out").exit_code == 1 and Peers.most_at_once == 4
+    times = times_requested("a")
+    expect times.size == 4 and 62s <= times[1] - times[0] <= 62s + 100ms
+  })
+}
+
+test "an option that's out of range is refused before anything is rendered" {
+  option = each("--workers 0", "--attempts 0", "--timeout 0s", "--timeout 86401s")
+  with_service(() => {
+    expect run_command("job.json out {option}").exit_code == 2 and requested().is_empty()
+    expect run_command("job.json out --workers 2 --timeout 24h").exit_code == 0
+  })
+}
+
+test "a run can't start without the service's address" {
+  variables: List<Str> = each([], ["RENDER_URL=not a url"])
+  scenarios.run(
+    main,
+    autostart: false,
+    settings: variables,
+    files: [("job.json", fake_service.job)],
+    () => {
+      run = run_command(command)
+      expect run.exit_code == 2 and run.stderr.contains("RENDER_URL")
+    },
+  )
+}
+
 test "a job that can't be used is refused, with the reason" {
   (job, reason) = each(
     (`{"region":"vale","sheets":[],"exports":[],"export":[]}`, "export"),
@@ -256,6 +314,18 @@ test "a sheet is only redrawn once all that was made from it has been removed" {
   })
 }
 
+test "an edge is only stitched again once the exports that were made from it have been removed" {
+  with_service(() => {
+    expect run_command(command).exit_code == 0
+    remove_file("out/progress/edges/c+f.json")
+    refused = run_command(command)
+    expect refused.exit_code == 2 and refused.stderr.contains("out/exports/east.svg")
+
+    remove_file("out/exports/east.svg")
+    expect run_command(command).stdout == "stitched c+f: 1 joined\nexported east\n{all_done}"
+  })
+}
+
 test "a changed job can't resume in the same folder" {
   with_service(() => {
     expect run_command(command).exit_code == 0
@@ -297,6 +367,37 @@ test "the renders of a run that was killed count toward the limit" {
     second = run_command(command)
     expect second.exit_code == 0 and second.stdout.starts_with("waiting ")
     expect requested().sorted() == ["a", "b", "c", "c", "d", "d", "e", "f"]
+  })
+}
+
+test "the limit holds through two kills in a row, even if the later runs have a shorter timeout" {
+  second_lasts = each(1s, 57s, 58500ms, 59500ms)
+  with_service(() => {
+    for sheet in ["c", "d"] { Peers.script[sheet] = [:hang, :hang] }
+    first = start_command("job.json out --workers 2 --timeout 60s")
+    wait(4s)
+    first.signal(:kill)
+
+    second = start_command(command)
+    wait(second_lasts)
+    second.signal(:kill)
+    expect run_command(command).exit_code == 0
+    expect times_requested("c")[1] - times_requested("c")[0] >= 62s - 100ms
+  })
+}
+
+test "edges and exports don't wait for an earlier run's renders" {
+  with_service(() => {
+    Peers.script["a"] = [:hang]
+    first = start_command(command)
+    wait(7s)
+    first.signal(:kill)
+    remove_file("out/exports/east.svg")
+
+    second = start_command(command)
+    wait(1s)
+    expect export("east") is not none and times_requested("a").size == 1
+    expect second.wait_for_exit(20s) == 0
   })
 }
 
@@ -409,5 +510,15 @@ test "a full disk stops the run, which resumes when there's room" {
     set_disk_fault(:ok)
     expect run_command(command).stdout.ends_with(all_done)
     expect times_requested("a").size == 1
+  })
+}
+
+test "a run whose output is closed stops, and keeps what it had rendered" {
+  with_service(() => {
+    first = start_command(command)
+    wait(500ms)
+    first.close_output()
+    expect first.wait_for_exit(2s) == 3
+    expect run_command(command).stdout.ends_with(all_done) and requested().size == 6
   })
 }

@@ -38,6 +38,11 @@ test "a call that broke off is in doubt, unless it never left" {
   expect trouble_after(:not_sent(:timed_out)) == :stopped
 }
 
+test "a wrong drawing that may have been cut off is in doubt" {
+  :response(response) = web.reply(200, `{"sheet":"a","li`) else panic("a reply is a response")
+  expect trouble_after(:response(web.Response { ..response, maybe_truncated: true })) == :in_doubt
+}
+
 test "a busy service gets the pause that it asks for, up to 5 minutes" {
   (asked, pause) = each(
     ("0", 0s),

@@ -106,8 +106,18 @@ def test_the_largest_drawing():
     assert output.endswith("export east is blocked by C1\ndone: 5/6 sheets, 5/7 edges, 1/2 exports\n")
 
 
+def test_the_longest_names():
+    reset(seconds_for=lambda sheet: 0)
+    names = ["a" * 100, "b" * 100]
+    sheets = [{"name": name, "column": x, "row": 0} for x, name in enumerate(names)]
+    exports = [{"name": "x" * 100, "sheets": names}]
+    pathlib.Path("long.json").write_text(json.dumps({"region": "r", "sheets": sheets, "exports": exports}))
+    assert finish(start("long.json", "long"), 0).endswith("done: 2/2 sheets, 1/1 edges, 1/1 exports\n")
+
+
 test_a_sheet_that_times_out_blocks_only_its_export()
 test_a_stopped_run_resumes(signal.SIGTERM, repeated_renders=0)
 test_a_stopped_run_resumes(signal.SIGKILL, repeated_renders=2)
 test_a_large_job(side=30)
 test_the_largest_drawing()
+test_the_longest_names()
