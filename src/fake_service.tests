@@ -37,6 +37,7 @@ pub shared type Service {
   pub clock_lag: Duration = 2s,
   pub pause: Duration = 20s,  // what `ask_for_pause` asks for
   pub gap: Int = 4,           // how far apart neighbors draw a line
+  pub refusal: Text = "no survey",
   pub script: Map<Text, List<Act>> = Map(),
   pub requests: List<(Text, Moment)> = [],
   pub most_at_once: Int = 0,
@@ -90,7 +91,7 @@ fn Service.response_to(
     :crash => FakeResponse { status: 500, body: `{"render_error":"out of ink"}`, delay_ms }
     :garble => FakeResponse { body: "<html>", delay_ms }
     :ask_for_pause => FakeResponse { status: 503, headers: [("retry-after", "{@pause.seconds()}")] }
-    :refuse => FakeResponse { status: 422, body: `{"render_error":"no survey"}` }
+    :refuse => FakeResponse { status: 422, body: "\{\"render_error\":{json.encode(@refusal)}}" }
   }
 }
 

@@ -51,6 +51,16 @@ test "a refused sheet blocks only its own edges and exports" {
   })
 }
 
+test "the service can't forge a line of progress, or send codes to the terminal" {
+  with_service(() => {
+    Peers.refusal = "no\nexported west\u{1b}[2J"
+    Peers.script["b"] = [:refuse]
+    printed = run_command(command).stdout
+    expect printed.contains("status 422: no")
+    expect not printed.contains("\nexported west") and not printed.contains("\u{1b}")
+  })
+}
+
 test "a line with nothing to meet it is reported, is left as it was drawn, and blocks nothing" {
   with_service(() => {
     Peers.gap = 11
@@ -190,6 +200,9 @@ test "the wait between attempts doubles, up to 30 s" {
         expect longest / 2 <= times[index + 1] - times[index] - 1s <= longest + 100ms
       }
     }
+
+    // Sheets that began by failing together have drifted apart.
+    expect (times_requested("a")[8] - times_requested("b")[8]).ms().abs() > 100
   })
 }
 
@@ -463,6 +476,33 @@ test "a signal lets the renders under way finish, and starts no more" {
     second = run_command(command)
     expect second.exit_code == 0 and requested().size == 6
     expect not second.stdout.contains("waiting")
+  })
+}
+
+test "after a signal, a render under way still gets its whole timeout" {
+  with_service(() => {
+    Peers.script["a"] = [:hang]
+    first = start_command("job.json out --workers 2 --timeout 5m")
+    wait(500ms)
+    first.signal(:term)
+    expect first.wait_for_exit(299s) is none
+    expect first.wait_for_exit(1s) == 143
+    expect first.stdout().ends_with("done: 1/6 sheets, 0/7 edges, 0/3 exports\n")
+  })
+}
+
+test "a signal lets an export that's being written finish" {
+  with_service(() => {
+    first = start_command(command)
+    wait(500ms)
+    set_disk_fault(:stalled("out/exports"))
+    wait(5s)
+    first.signal(:int)
+    wait(1s)
+    expect not first.stdout().contains("exported")
+
+    set_disk_fault(:ok)
+    expect first.wait_for_exit(1s) == 130 and first.stdout().count("exported") == 1
   })
 }
 

@@ -14,9 +14,10 @@ fn trouble_after(reply: web.SendResult) -> Trouble? {
   none
 }
 
-test "a request names the sheet and its deadline" {
+test "a request names the sheet and its deadline, and has a connection of its own" {
   var http = web.FakeHttp { replies: [web.reply(200, empty_drawing)] }
   with Http = edit http { expect draw() == Drawing { sheet: "a", lines: [] } }
+  expect http.sent[0].headers.has(("connection", "close"))
   expect http.sent[0].body.utf8_lossy()
     == `{"region":"vale","sheet":"a","column":3,"row":-4,"deadline":"1970-01-01T00:00:00.000Z"}`
 }
