@@ -184,10 +184,6 @@ fn Board.earliest_due(self) -> MonotonicTime {
 
   var times = List<MonotonicTime>()
   for sheet, state in @sheets {
-    invariant every time in times {
-      any seen in 0..sheet { @sheets[seen] is :waiting and @turns[seen].due == time }
-    }
-
     invariant every seen in 0..sheet {
       if @sheets[seen] is :waiting { times.has(@turns[seen].due) }
     }

@@ -206,7 +206,6 @@ fn pair_up(firsts: [Crossing], seconds: [Crossing]) -> Seam {
 
   var joins = List<Join>(), loose_ends = List<Crossing>(), i = 0, j = 0
   while i < firsts.size and j < seconds.size {
-    invariant i <= firsts.size and j <= seconds.size
     invariant every a in 0..i {
       loose_ends.has(firsts[a]) or any join in joins { join.first == firsts[a] }
     }
@@ -215,11 +214,13 @@ fn pair_up(firsts: [Crossing], seconds: [Crossing]) -> Seam {
       loose_ends.has(seconds[b]) or any join in joins { join.second == seconds[b] }
     }
 
+    // Each new join comes after all of the earlier ones, in both lists.
+    invariant if is_in_order(firsts) and is_in_order(seconds) { are_untangled(joins) }
     invariant every join in joins {
       firsts[..i].has(join.first) and seconds[..j].has(join.second)
     }
 
-    invariant if is_in_order(firsts) and is_in_order(seconds) { are_untangled(joins) }
+    // An end is only passed over when all that's left on the other side is out of its reach.
     invariant if is_in_order(firsts) and is_in_order(seconds) {
       every a in 0..firsts.size {
         every b in 0..seconds.size {

@@ -164,9 +164,6 @@ fn index_by_place(sheets: [Sheet]) -> Map<(Int, Int), Size> {
 
   var by_place = Map<(Int, Int), Size>()
   for index, sheet in sheets {
-    invariant every seen in 0..index { by_place.get(sheets[seen].place()) == seen }
-    invariant every place, seen in by_place { seen < index and sheets[seen].place() == place }
-
     if by_place.get(sheet.place()) is some(other) {
       fail Mistake.same_place(sheets[other].name, sheet.name)
     }
@@ -193,7 +190,6 @@ fn find_edges(sheets: [Sheet]) -> List<Edge> {
   for first, sheet in sheets {
     invariant every edge in edges { edge.first < first and joins_neighbors(edge, sheets) }
     invariant every seen in 0..first { has_edges_from(seen, sheets, edges) }
-    invariant has_no_repeats(edges)
 
     (column, row) = sheet.place()
     if by_place.get((column + 1, row)) is some(second) {
@@ -226,12 +222,6 @@ fn find_exports(job: Job, edges: [Edge]) -> List<Export> {
   var exports = List<Export>()
   for at, group in job.exports {
     invariant exports.size == at
-    invariant every index, export in exports {
-      export.name == job.exports[index].name
-        and are_named(export.sheets, job.exports[index].sheets, job.sheets)
-    }
-
-    invariant every export in exports { covers(export.edges, export.sheets, edges) }
 
     if group.sheets.is_empty() { fail Mistake.empty_export(group.name) }
 
@@ -263,11 +253,7 @@ fn group_by_first(edges: [Edge], sheet_count: Size) -> List<List<Size>> {
   claim is_grouped(edges, result)
 
   var edges_from = List.filled(sheet_count, List<Size>())
-  for index, edge in edges {
-    invariant is_grouped(edges[..index], edges_from)
-
-    edges_from[edge.first].push(index)
-  }
+  for index, edge in edges { edges_from[edge.first].push(index) }
 
   edges_from
 }

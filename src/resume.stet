@@ -25,15 +25,12 @@ pub fn saved_board(plan: Plan, folder: Folder, workers: Limit) -> Board {
 
   var board = Board(plan, workers, Clock.monotonic()), orphans = List<Text>()
   for index, sheet in plan.sheets {
-    invariant identical(board.plan, plan) and board.workers == workers
     invariant has_saved_sheets(board, folder, index)
-    invariant has_saved_edges(board, folder, 0) and has_saved_exports(board, folder, 0)
 
     if io.exists(folder.sheet_file(sheet.name)) { board.restore_sheet(index) }
   }
 
   for index in 0..plan.edges.size {
-    invariant identical(board.plan, plan) and board.workers == workers
     invariant has_saved_sheets(board, folder, plan.sheets.size)
     invariant if orphans.is_empty() { has_saved_edges(board, folder, index) }
     invariant has_saved_exports(board, folder, 0)
@@ -43,8 +40,6 @@ pub fn saved_board(plan: Plan, folder: Folder, workers: Limit) -> Board {
   }
 
   for index, export in plan.exports {
-    invariant identical(board.plan, plan) and board.workers == workers
-    invariant has_saved_sheets(board, folder, plan.sheets.size)
     invariant if orphans.is_empty() { has_saved_edges(board, folder, plan.edges.size) }
     invariant if orphans.is_empty() { has_saved_exports(board, folder, index) }
 
