@@ -1,4 +1,3 @@
-import arrays
 import io
 import system { FakeDisk }
 import ./drawing { Drawing, Kind, Line, Point, Points }
@@ -47,13 +46,13 @@ data Crosser { edge: GridEdge, kind: Kind, gap: Gap, is_backward: Bool }
 type Crossers = List<Crosser> where it.size <= 8
 
 // The crosser's half in each of its two sheets, given how far along the edge each one ends.
-fn halves(crosser: Crosser, id: Str, first: Int, second: Int) -> [(Text, Line); 2] {
+fn halves(crosser: Crosser, id: Str, first: Int, second: Int) -> List<(Text, Line)> {
   ends: [Point; 2] = match crosser.edge {
     :ab | :cd => [(1000, first), (0, second)]
     :ac | :bd => [(first, 1000), (second, 0)]
   }
 
-  arrays.map([0, 1], half => {
+  [0, 1].map(half => {
     points: Points = if crosser.is_backward {
       [ends[half], (500, 500)]
     } else {

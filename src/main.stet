@@ -33,7 +33,18 @@ claim never uses runner.Progress.finish_step except [Run.take_next_step]
 claim never uses Board.restore_sheet except [resume.saved_board]
 claim never uses Board.restore_step except [resume.saved_board]
 
-// Nothing else writes a file, and only leases are ever removed.
+// Files are only written whole, and only leases are ever removed.
+claim never uses files except [
+  files.read,
+  io.make_folders,
+  io.lock,
+  io.sync_all,
+  io.save,
+  io.save_with,
+  Folder.remove_lease,
+]
+
+// Nothing else writes a file.
 claim never uses files except [
   files.read,
   folder.open,

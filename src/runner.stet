@@ -128,7 +128,9 @@ fn Run.draw_and_save(self, render: Render) -> Outcome {
 
   // A render that ends in doubt is reported as that, with the time that goes with its deadline.
   claim before Renderer.draw(_, _, _, deadline, _) {
-    last new_lease(@policy.timeout) returned (lease, _) and lease.deadline == deadline
+    last new_lease(@policy.timeout) returned (lease, _)
+      and lease.deadline == deadline
+      and Folder.save_lease(_, _, lease) returned _
   }
 
   claim if succeeds and result.in_doubt_until is some(time) {
