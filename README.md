@@ -55,18 +55,58 @@ For the limit to hold at the service, the service has to stop drawing when it an
 comes first, and its clock can't be more than 2 s behind.
 
 ## What's proved, and what's tested
-**Proved** of the scheduler (src/board.stet), for any order of events:
-- It never has more sheets out for drawing than there are workers.
-- It hands out an edge at most once, and only when both of its sheets have finished.
-- It hands out an export at most once, and only when its sheets and the edges found between them are done.
-- When it has nothing left to do, the edges and exports that aren't done are exactly those with a failed sheet.
+The proofs are about one run, or one step of it. They trust Stet's library, such as that `io.save` writes a file whole
+or not at all. `stet prove --list-claims` lists them.
 
-Also proved: an attempt saves its deadline before it calls the service, and only reports a sheet as finished after
-saving it. Of the ends that were found along an edge, stitching only pairs those of one road or river, within 10 units.
+### The limit
+**Proved:** the scheduler never has more sheets out for drawing than `--workers`, in any order of events. The service
+is only called for a sheet that the scheduler handed out, once in an attempt, and after the deadline is saved. A render
+that times out or loses its connection keeps its worker and its saved deadline until a sleep that's set for 2 s after
+that deadline has ended. A new run pauses its renders for the same time, for every deadline that it finds saved.
 
-**Checked at run time:** each export's edges lie between its own sheets, and only work that was handed out can be
-reported as done.
+**Only tested:** that the service itself never has more renders than the limit, with its clock 2 s behind and across
+kills and power cuts. That takes in the sleep itself, the deadline that's written in the request or read back from its
+file, which statuses leave a render in doubt, and the lock that keeps out a second run.
 
-**Only tested,** against a fake service with simulated kills, power cuts and network and disk faults, and against the
-demo service over a real socket: that the service itself never has more renders than the limit; that a run ends;
-retries, timeouts, stopping and resuming; finding the edges; finding and moving the lines' ends; and the SVG.
+### Edges and exports
+**Proved:**
+- The edges are exactly the pairs of neighbors, each once. An export has just the sheets that the job names for it.
+- The scheduler hands out an edge at most once, and only when both of its sheets have finished. It hands out an export
+  at most once, and only when its sheets and every edge between them are done.
+- A sheet only counts as finished once the service's drawing of it is durably saved under its own name. An edge or an
+  export is only saved when it's handed out, and only counts as done once it's durably saved under its own name.
+- An edge is stitched from what's loaded for its own two sheets.
+- A run begins with the work whose files it found counted as done, and the rest as waiting.
+- Files are only written whole, and none is removed but a saved deadline.
+
+**Only tested:** that different names make different files, that a file reads back as it was saved, that an earlier
+run's files survive a power cut, and that a job is refused only if it has a mistake.
+
+### Failures and retries
+**Proved:**
+- A sheet fails for good only when one of its own renders is refused, or fails on its last attempt. The end of one
+  sheet's render changes no other sheet's state or count of attempts.
+- The scheduler doesn't send a free worker away while a sheet is waiting, or keep it idle once one may start.
+- When the scheduler has nothing left to do, the edges and exports that aren't done are exactly those with a failed
+  sheet.
+- A retry is due within 30 s, and a busy answer asks for a pause of at most 5 minutes.
+
+**Only tested:** that a run gets that far and ends; what each of the service's answers means; the doubling of the wait;
+timeouts, signals, the report and the exit codes.
+
+### Stitching
+**Proved,** for any two drawings:
+- A join has one end from each sheet, on their shared edge, of one road or river and within 10 units. No end is joined
+  twice.
+- Of any two ends that could be joined, at least one is. So if neither has another candidate, they're joined to each
+  other. Every end along the edge that isn't joined is listed as loose, except in a corner.
+- Both ends of a join are to move to their midpoint. Moving a drawing's ends keeps every line, and moves no other point.
+
+**Only tested:** gathering the moves from all of an export's edges, and writing the SVG. A test on generated lines
+expects each one in the export once, with its ends where they should be.
+
+### Checked at run time
+An export has no edge that leaves its own sheets, and only work that was handed out can be reported as done.
+
+The tests run the command against a fake service, with simulated kills, power cuts and network and disk faults, and
+against the demo service over a real socket.
