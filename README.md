@@ -62,11 +62,13 @@ or not at all. `stet prove --list-claims` lists them.
 **Proved:** the scheduler never has more sheets out for drawing than `--workers`, in any order of events. The service
 is only called for a sheet that the scheduler handed out, once in an attempt, and after the deadline is saved. A render
 that times out or loses its connection keeps its worker and its saved deadline until a sleep that's set for 2 s after
-that deadline has ended. A new run pauses its renders for the same time, for every deadline that it finds saved.
+that deadline has ended. A new run pauses its renders for the same time, for every deadline that it finds saved,
+or for that render's whole timeout and 2 s if the clock has been set back to before its start.
 
 **Only tested:** that the service itself never has more renders than the limit, with its clock 2 s behind and across
-kills and power cuts. That takes in the sleep itself, the deadline that's written in the request or read back from its
-file, which statuses leave a render in doubt, and the lock that keeps out a second run.
+kills and power cuts. That takes in the sleep itself, the time that a worker tells the scheduler, the deadline that's
+written in the request or read back from its file, which statuses leave a render in doubt, and the lock that keeps out
+a second run.
 
 ### Edges and exports
 **Proved:**

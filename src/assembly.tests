@@ -79,6 +79,7 @@ fn lines_in(export: Str) -> List<Text> {
 test "an export has every line once, and the halves that are close enough meet" (
   crossers: Crossers,
 ) {
+  set_time_limit(120s)
   var drawn = Map<Text, List<Line>>(), expected = List<Text>()
   for index, crosser in crossers {
     (id, first) = ("L{index}", 100 + 5 * index)

@@ -159,8 +159,11 @@ fn Run.draw_and_save(self, render: Render) -> Outcome {
     name == @plan.sheets[render.sheet].name and Renderer.draw returned saved
   }
 
-  // A render that succeeded is never thrown away.
-  claim if succeeds and result.ending is not :finished { Renderer.draw failed _ }
+  // A render that succeeded is never thrown away, and one that failed ends as the policy says.
+  claim if succeeds and result.ending is not :finished { Run.handle_failure returned result.ending }
+  claim before Run.handle_failure(_, handled, failure) {
+    handled == render and Renderer.draw failed failure
+  }
 
   sheet = @plan.sheets[render.sheet]
   (lease, surely_over) = new_lease(@policy.timeout)
