@@ -39,6 +39,14 @@ test "a river that winds across an edge is joined at each crossing" {
   expect joins.map(join => (join.first.offset, join.second.offset)) == [(100, 107), (108, 115)]
 }
 
+test "a road that already meets its other half isn't pulled away to a spare end" {
+  west = drawing_of([line_to(:road, "M4", (1000, 100)), line_to(:road, "M4", (1000, 108))])
+  east = drawing_of([line_to(:road, "M4", (0, 108))])
+  seam = stitch(west, east, :east)
+  expect seam.joins.map(join => (join.first.offset, join.second.offset)) == [(108, 108)]
+  expect seam.loose_ends.map(end => end.offset) == [100]
+}
+
 // Ends are generated close together and with few ids, so that many could be joined.
 type NearCorner = Int where 0 <= it <= 40
 data Stub { kind: Kind, is_main: Bool, offset: NearCorner }
