@@ -92,3 +92,36 @@ test "stitching joins what it can, and only moves the ends that it joins" (
     if not is_joined { expect line == was }
   }
 }
+
+// Tries every way to join two lists of ends. Returns the most joins that there can be, and the
+// least that their gaps then add up to.
+fn best_possible(firsts: [Crossing], seconds: [Crossing]) -> (Int, Int) {
+  first = firsts.first() else return (0, 0)
+  var best = best_possible(firsts[1..], seconds)
+  for index, second in seconds {
+    gap = (first.offset - second.offset).abs()
+    if first.kind != second.kind or first.id != second.id or gap > 10 { continue }
+    (joins, gaps) = best_possible(firsts[1..], seconds[..index] + seconds[index + 1..])
+    if (joins + 1, -gaps - gap) > (best.0, -best.1) { best = (joins + 1, gaps + gap) }
+  }
+
+  best
+}
+
+type FewOffsets = List<NearCorner> where it.size <= 6
+
+fn ends_of_one_road(offsets: [NearCorner]) -> List<Stub> {
+  offsets.map(offset => Stub { kind: :road, is_main: true, offset })
+}
+
+test "stitching makes as many joins as it could, and moves the ends as little as it could" (
+  firsts: FewOffsets,
+  seconds: FewOffsets,
+  others: (Stub, Stub),
+) {
+  west = stubs_on(:east, ends_of_one_road(firsts) + [others.0])
+  east = stubs_on(:west, ends_of_one_road(seconds) + [others.1])
+  joins = stitch(west, east, :east).joins
+  expect (joins.size, joins.sum(join => (join.first.offset - join.second.offset).abs()))
+    == best_possible(west.crossings(:east), east.crossings(:west))
+}
