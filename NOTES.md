@@ -28,7 +28,8 @@
 - Two sheets, or two exports, can't have names that differ only in case. An export can't be empty. A sheet that's
   listed twice in one export counts once. A field that a job shouldn't have is refused.
 - Sheets that touch only at a corner share no edge, and an end that's exactly in a corner is never joined or reported.
-- Where a line crosses an edge several times, its ends are paired in order along the edge.
+- Where a line crosses an edge several times, its ends are paired in order along the edge, with as many joins as there
+  can be. If that leaves a choice of ends, it takes those whose gaps add up to the least.
 - An export shows only the joins between its own sheets, so it's the same whatever happens to the sheets around it.
 - An export that's removed from the folder is written again by the next run.
 - To redraw a sheet, remove its file from progress/sheets. The next run refuses to start until the edges and exports

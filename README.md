@@ -104,8 +104,9 @@ timeouts, signals, the report and the exit codes.
   other. Every end along the edge that isn't joined is listed as loose, except in a corner.
 - Both ends of a join are to move to their midpoint. Moving a drawing's ends keeps every line, and moves no other point.
 
-**Only tested:** gathering the moves from all of an export's edges, and writing the SVG. A test on generated lines
-expects each one in the export once, with its ends where they should be.
+**Only tested:** that the ends chosen give the most joins and the smallest gaps, which is compared with every other
+choice on generated ends. Gathering the moves from all of an export's edges, and writing the SVG: a test on generated
+lines expects each one in the export once, with its ends where they should be.
 
 ### Checked at run time
 An export has no edge that leaves its own sheets, and only work that was handed out can be reported as done.

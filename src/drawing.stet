@@ -1,4 +1,6 @@
 // What's drawn on a sheet, and how the edge between two sheets is stitched.
+part pairing
+
 import json { Json }
 import ./plan { Direction }
 
@@ -172,84 +174,6 @@ pub fn stitch(first: Drawing, second: Drawing, direction: Direction) -> Seam {
 
   (first_side, second_side) = touching_sides(direction)
   pair_up(first.crossings(first_side), second.crossings(second_side))
-}
-
-// Pairs two sorted lists in order, so a river that crosses several times isn't tangled.
-fn pair_up(firsts: [Crossing], seconds: [Crossing]) -> Seam {
-  claim every join in result.joins {
-    firsts.has(join.first)
-      and seconds.has(join.second)
-      and join.first.kind == join.second.kind
-      and join.first.id == join.second.id
-      and -10 <= join.first.offset - join.second.offset <= 10
-  }
-
-  claim every end in firsts {
-    result.loose_ends.has(end) or any join in result.joins { join.first == end }
-  }
-
-  claim every end in seconds {
-    result.loose_ends.has(end) or any join in result.joins { join.second == end }
-  }
-
-  claim if is_in_order(firsts) and is_in_order(seconds) { are_untangled(result.joins) }
-  claim if is_in_order(firsts) and is_in_order(seconds) {
-    every one in firsts {
-      every other in seconds {
-        if could_join(one, other) { is_either_joined(result.joins, one, other) }
-      }
-    }
-  }
-
-  // There are as many ends after stitching as before it.
-  claim 2 * result.joins.size + result.loose_ends.size == firsts.size + seconds.size
-
-  var joins = List<Join>(), loose_ends = List<Crossing>(), i = 0, j = 0
-  while i < firsts.size and j < seconds.size {
-    invariant every a in 0..i {
-      loose_ends.has(firsts[a]) or any join in joins { join.first == firsts[a] }
-    }
-
-    invariant every b in 0..j {
-      loose_ends.has(seconds[b]) or any join in joins { join.second == seconds[b] }
-    }
-
-    // Each new join comes after all of the earlier ones, in both lists.
-    invariant if is_in_order(firsts) and is_in_order(seconds) { are_untangled(joins) }
-    invariant every join in joins {
-      firsts[..i].has(join.first) and seconds[..j].has(join.second)
-    }
-
-    // An end is only passed over when all that's left on the other side is out of its reach.
-    invariant if is_in_order(firsts) and is_in_order(seconds) {
-      every a in 0..firsts.size {
-        every b in 0..seconds.size {
-          if (a < i or b < j) and could_join(firsts[a], seconds[b]) {
-            is_either_joined(joins, firsts[a], seconds[b])
-          }
-        }
-      }
-    }
-
-    first = firsts[i]
-    second = seconds[j]
-    is_close = (first.offset - second.offset).abs() <= tolerance
-    if first.kind == second.kind and first.id == second.id and is_close {
-      joins.push(Join { first, second })
-      i += 1
-      j += 1
-    } else if first.rank() < second.rank() {
-      loose_ends.push(first)
-      i += 1
-    } else {
-      loose_ends.push(second)
-      j += 1
-    }
-  }
-
-  loose_ends.extend(firsts[i..])
-  loose_ends.extend(seconds[j..])
-  Seam { joins, loose_ends }
 }
 
 // Where one sheet's ends have to move, to meet its neighbors'.

@@ -125,3 +125,13 @@ test "stitching makes as many joins as it could, and moves the ends as little as
   expect (joins.size, joins.sum(join => (join.first.offset - join.second.offset).abs()))
     == best_possible(west.crossings(:east), east.crossings(:west))
 }
+
+test "a line that ends at every place along an edge is joined without moving" {
+  missing = each(1, 500, 999)
+  offsets = List.filled_by(999, index => index + 1)
+  west = drawing_of(offsets.map(y => line_to(:river, "Avon", (1000, y))))
+  east = drawing_of(offsets.filter(y => y != missing).map(y => line_to(:river, "Avon", (0, y))))
+  seam = stitch(west, east, :east)
+  expect seam.joins.size == 998 and seam.joins.all(join => join.first == join.second)
+  expect seam.loose_ends.map(end => end.offset) == [missing]
+}
