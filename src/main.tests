@@ -6,6 +6,7 @@ import server/scenarios {
   run_command, set_disk_fault, set_peer, write_file,
 }
 import ./fake_service { Act, Service }
+import ./plan { Group, Name, Sheet }
 
 with scenarios, Peers = Service {}
 
@@ -336,6 +337,25 @@ test "an edge is only stitched again once the exports that were made from it hav
 
     remove_file("out/exports/east.svg")
     expect run_command(command).stdout == "stitched c+f: 1 joined\nexported east\n{all_done}"
+  })
+}
+
+// A row of sheets that are all in one export, named "all".
+fn row_job(names: [Text]) -> Text {
+  sheets = List.filled_by(names.size, at => Sheet { name: names[at], column: i32(at), row: 0 })
+  all = Group { name: "all", sheets: names.map(name => Name(name)) }
+  json.encode(Job { region: "vale", sheets, exports: [all] })
+}
+
+test "every file that has to be removed is listed, even if there are many" {
+  with_service(() => {
+    names = List.filled_by(12, at => "{at}".pad_start(40, 's'))
+    write_file("job.json", row_job(names))
+    expect run_command(command).exit_code == 0
+
+    for name in names { remove_file("out/progress/sheets/{name}.json") }
+    listed = run_command(command).stderr
+    expect listed.count("out/progress/edges/") == 11 and listed.contains("out/exports/all.svg")
   })
 }
 
