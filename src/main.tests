@@ -359,6 +359,43 @@ test "every file that has to be removed is listed, even if there are many" {
   })
 }
 
+test "whatever is removed, the files made from it are named, and then the job can finish" (
+  is_sheet_gone: [Bool; 7],
+  is_edge_gone: [Bool; 6],
+) {
+  set_time_limit(120s)
+  with_service(() => {
+    names = List.filled_by(7, at => "{at}".pad_start(100, 's'))
+    write_file("job.json", row_job(names))
+    expect run_command(command).exit_code == 0
+
+    var orphans = List<Text>()
+    for at, name in names {
+      if is_sheet_gone[at] { remove_file("out/progress/sheets/{name}.json") }
+    }
+
+    for at, is_gone in is_edge_gone {
+      file = "out/progress/edges/{names[at]}+{names[at + 1]}.json"
+      if is_gone {
+        remove_file(file)
+      } else if is_sheet_gone[at] or is_sheet_gone[at + 1] {
+        orphans.push(file)
+      }
+    }
+
+    if is_sheet_gone.has(true) or is_edge_gone.has(true) {
+      orphans.push("out/exports/all.svg")
+      refused = run_command(command)
+      expect refused.exit_code == 2 and refused.stderr.count("out/") == orphans.size
+      expect orphans.all(file => refused.stderr.contains(file))
+    }
+
+    for file in orphans { remove_file(file) }
+    expect run_command(command).stdout.ends_with("done: 7/7 sheets, 6/6 edges, 1/1 exports\n")
+    expect requested().size == 7 + is_sheet_gone.count(is_gone => is_gone)
+  })
+}
+
 test "a changed job can't resume in the same folder" {
   with_service(() => {
     expect run_command(command).exit_code == 0
