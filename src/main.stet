@@ -100,7 +100,13 @@ fn run_job(options: Options) -> u8 {
   plan = Plan(job) catch e { return complain(:cannot_start, "the job has a mistake: {e}") }
   out = folder.open(options.folder.path(), job) catch e { return complain(:cannot_start, "{e}") }
   start = resume.saved_board(plan, out, options.workers) catch e {
-    return complain(:cannot_start, "{e}")
+    match e {
+      io.Error(reason) => return complain(:cannot_start, "{reason}")
+      resume.Orphans(orphans) => {
+        io.print_error("sheets: {orphans.listing()}")
+        return Exit.cannot_start.code
+      }
+    }
   }
 
   policy = Policy { attempts: options.attempts, timeout: options.timeout }

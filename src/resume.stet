@@ -9,10 +9,9 @@ import ./renderer
 // sheet that's drawn again.
 pub data Orphans { files: List<Text> }
 
-pub Orphans is Shown {
-  fn text(self) -> LogLine {
-    "these were made from files that are gone, so remove them too: {@files.join(", ")}"
-  }
+// This has a line for each file. It isn't a LogLine, since one of those cuts a long text short.
+pub fn Orphans.listing(self) -> Text {
+  "these were made from files that are gone, so remove them too:\n{@files.join("\n")}"
 }
 
 pub fn saved_board(plan: Plan, folder: Folder, workers: Limit) -> Board {
