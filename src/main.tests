@@ -619,3 +619,16 @@ test "a run whose output is closed stops, and keeps what it had rendered" {
     expect run_command(command).stdout.ends_with(all_done) and requested().size == 6
   })
 }
+
+// That's what Ctrl-C does to `sheets … | tee log`.
+test "after a signal that also closes the output, the next run doesn't wait for finished renders" {
+  with_service(() => {
+    first = start_command("job.json out --workers 2 --timeout 1h")
+    wait(500ms)
+    first.close_output()
+    first.signal(:int)
+    expect first.wait_for_exit(2s) == 130
+
+    expect start_command(command).wait_for_exit(5s) == 0 and requested().size == 6
+  })
+}
