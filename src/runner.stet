@@ -95,6 +95,9 @@ fn Run.attempt(self, render: Render) {
     has_waited_out_doubt() and removed == @plan.sheets[render.sheet].name
   }
 
+  // A render that's known to be over isn't left to hold up the next run, whatever fails after it.
+  claim not is_known_to_be_over() or Folder.remove_lease called
+
   // A render can't be called off, so a run that's stopping may as well wait for it and keep it.
   outcome = tasks.uncanceled(forever, () => @draw_and_save(render))
 
@@ -105,6 +108,10 @@ fn Run.attempt(self, render: Render) {
   tasks.uncanceled(forever, () => @folder.remove_lease(@plan.sheets[render.sheet].name))
   Progress.end_render(render.sheet, outcome.ending)
   render_ended.wake_all()
+}
+
+spec fn is_known_to_be_over() -> Bool {
+  Renderer.draw returned _ or any Renderer.draw failed failure { failure.trouble is not :in_doubt }
 }
 
 spec fn has_waited_out_doubt() -> Bool {
