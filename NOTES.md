@@ -35,6 +35,6 @@
 - To redraw a sheet, remove its file from progress/sheets. The next run refuses to start until the edges and exports
   that were made from it are removed too, and lists them. It never removes them itself.
 - A busy answer from the service uses up one of the sheet's attempts. A 429 with no Retry-After pauses for 1 s.
-- A run that isn't interrupted doesn't end until the service has surely stopped drawing for it.
+- A run doesn't end with code 0 or 1 until the service has surely stopped drawing for it.
 - Progress goes to standard output, and a run stops with code 3 if that's closed.
 - `--timeout` is at most 24 hours. After a signal, a run that hasn't stopped a minute past its timeout is ended.

@@ -92,7 +92,7 @@ fn Run.attempt(self, render: Render) {
   // A render that's in doubt keeps its worker and its lease until it's surely over.
   claim before Progress.end_render(_, _) { has_waited_out_doubt() }
   claim before Folder.remove_lease(_, removed) {
-    has_waited_out_doubt() and removed == @plan.sheets[render.sheet].name
+    (is_known_to_be_over() or has_waited_out_doubt()) and removed == @plan.sheets[render.sheet].name
   }
 
   // A render that's known to be over isn't left to hold up the next run, whatever fails after it.
@@ -103,9 +103,11 @@ fn Run.attempt(self, render: Render) {
 
   // While the service may still be drawing the sheet, it goes on counting toward the limit. If the
   // run stops meanwhile, the lease is left for the next one.
-  if outcome.in_doubt_until is some(time) and not sleep_until(time) { return }
+  if outcome.in_doubt_until is some(time) {
+    if not sleep_until(time) { return }
+    tasks.uncanceled(forever, () => @folder.remove_lease(@plan.sheets[render.sheet].name))
+  }
 
-  tasks.uncanceled(forever, () => @folder.remove_lease(@plan.sheets[render.sheet].name))
   Progress.end_render(render.sheet, outcome.ending)
   render_ended.wake_all()
 }
@@ -178,9 +180,12 @@ fn Run.draw_and_save(self, render: Render) -> Outcome {
 
   drawn = @service.draw(@plan.region, sheet, lease.deadline, @policy.timeout) catch failure {
     in_doubt_until = if failure.trouble is :in_doubt { surely_over } else { none }
+    if in_doubt_until is none { @folder.remove_lease(sheet.name) }
     return Outcome { ending: @handle_failure(render, failure), in_doubt_until }
   }
 
+  // The lease goes first, so that a failure to save or to print can't leave it behind.
+  @folder.remove_lease(sheet.name)
   @folder.save_sheet(sheet.name, drawn)
   say("rendered {sheet.name}")
   Outcome { ending: :finished }
