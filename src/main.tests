@@ -518,6 +518,23 @@ test "whatever fails, the limit holds and the next run finishes the job without 
   })
 }
 
+test "wherever a run was killed, the work of the run that finishes the job survives a power cut" {
+  set_time_limit(120s)
+  folder = each("out", "maps/2027/out")
+  with_service(() => {
+    write_file("job.json", small_job)
+    one_worker = "job.json {folder} --workers 1 --timeout 10s"
+    _ = simulate(only: [:crash], () => run_command(one_worker))
+    expect run_command(one_worker).exit_code == 0
+
+    requests = requested().size
+    power_loss()
+    third = run_command(one_worker)
+    expect third.exit_code == 0 and requested().size == requests
+    expect not third.stdout.contains("stitched") and not third.stdout.contains("exported")
+  })
+}
+
 // ## Stopping
 
 test "a signal lets the renders under way finish, and starts no more" {
