@@ -71,3 +71,16 @@ test "a drawing that's wrong isn't accepted" {
   )
   expect trouble_after(web.reply(200, body)) == :stopped
 }
+
+// Both would be read as "Rh\u{fffd}ne", and then be stitched as one river.
+test "an id with half of a surrogate pair isn't accepted" {
+  id = each(`Rh\udcf4ne`, `Rh\udceene`)
+  body = `{"sheet":"a","lines":[{"kind":"river","id":"ID","points":[[0,5],[9,9]]}]}`
+  expect trouble_after(web.reply(200, body.replace("ID", id))) == :stopped
+}
+
+test "a drawing may have fields of the service's own, and whole numbers written as floats" {
+  extra = each(`"a label"`, `"cut \ud83d"`, `{"deep":[[[1.5,null]]]}`, `{"x":1,"x":2}`)
+  body = `{"sheet":"a","note":EXTRA,"lines":[{"kind":"road","id":"\ud83d\ude97","points":[[0,5.0],[9,9]]}]}`
+  expect trouble_after(web.reply(200, body.replace("EXTRA", extra))) is none
+}
