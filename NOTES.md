@@ -34,6 +34,7 @@
 - An export that's removed from the folder is written again by the next run.
 - To redraw a sheet, remove its file from progress/sheets. The next run refuses to start until the edges and exports
   that were made from it are removed too, and lists them. It never removes them itself.
+- A drawing may have extra fields. One with an id that isn't valid Unicode is a wrong drawing, and is retried.
 - A busy answer from the service uses up one of the sheet's attempts. A 429 with no Retry-After pauses for 1 s.
 - A run doesn't end with code 0 or 1 until the service has surely stopped drawing for it.
 - Progress goes to standard output, and a run stops with code 3 if that's closed.

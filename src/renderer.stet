@@ -91,7 +91,9 @@ pub fn Renderer.draw(
 fn read_response(response: web.Response, sheet: Str) -> Drawing {
   if response.status == 200 {
     trouble: Trouble = if response.maybe_truncated { :in_doubt } else { :stopped }
-    drawing = json.decode<Drawing>(response.body) catch e {
+
+    // A lenient reader would mend broken ids, and could make two different ones alike.
+    drawing = json.decode_strict<Drawing>(response.body, ignores_unknown_names: true) catch e {
       fail Failure { trouble, reason: "the drawing can't be read: {e}" }
     }
 
