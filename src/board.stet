@@ -90,8 +90,9 @@ pub type Board {
     every index, turn in old @turns { @turns[index].attempts == turn.attempts }
   }
 
-  // A pause is never cut short, and the job and the limit never change.
+  // A pause is never cut short or drawn out, and the job and the limit never change.
   claim every method { @paused_until >= old @paused_until }
+  claim every method except [pause_until] { @paused_until == old @paused_until }
   claim every method { identical(@plan, old @plan) and @workers == old @workers }
 
 pub fn Board.new(take plan: Plan, workers: Limit, now: MonotonicTime) -> Board {
@@ -222,6 +223,7 @@ pub fn Board.end_render(edit self, sheet: Size, ending: Ending) {
 // No render starts before this time.
 pub fn Board.pause_until(edit self, time: MonotonicTime) {
   claim @paused_until >= time
+  claim @paused_until == time or @paused_until == old @paused_until
 
   @paused_until = max(@paused_until, time)
 }

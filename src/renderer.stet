@@ -12,6 +12,7 @@ const max_drawing_bytes = 16 << 20
 const longest_pause: Duration = 5m
 
 pub type Renderer { api: web.Client }
+  claim @api.retry is none
 
 // The client has no `retry`, and a render isn't marked as repeatable. Either would let the library
 // send it again while the service was still drawing it, and that would break the worker limit.
@@ -44,6 +45,13 @@ pub fn Renderer.draw(
   timeout: Duration,
 ) -> Drawing {
   claim web.Client.send.calls.size == 1
+  claim before web.Client.send(api, _, call) {
+    api.retry is none
+      and call.method == "POST"
+      and call.effect is :by_method
+      and call.max_redirects == 0
+  }
+
   claim if succeeds { result.sheet == sheet.name }
 
   // A render only counts as ended if the service answered, or the request never left.
