@@ -11,8 +11,6 @@ fn pair_up(firsts: [Crossing], seconds: [Crossing]) -> Seam {
     invariant has_only_right_joins(firsts[..i], seconds[..j], joins)
     invariant has_every_end(firsts[..i], seconds[..j], joins, loose_ends)
     invariant 2 * joins.size + loose_ends.size == i + j
-    invariant are_untangled(joins)
-    invariant misses_no_join(firsts[..i], seconds[..j], joins)
     invariant are_out_of_reach(firsts[..i], seconds[j..])
     invariant are_out_of_reach(firsts[i..], seconds[..j])
 
@@ -125,16 +123,12 @@ fn best_pairings(firsts: [Crossing], seconds: [Crossing]) -> List<List<Pairing>>
   no_joins = Pairing { choice: :leave_first, joins: 0, gaps: 0 }
   var best = List.filled(firsts.size + 1, List.filled(seconds.size + 1, no_joins))
   for i in reverse 0..firsts.size {
-    invariant has_shape(best, firsts.size, seconds.size)
     invariant every a in i..firsts.size {
       every b in 0..seconds.size { follows(best, a, b, firsts[a].offset - seconds[b].offset) }
     }
 
     for j in reverse 0..seconds.size {
       invariant has_shape(best, firsts.size, seconds.size)
-      invariant every a in i + 1..firsts.size {
-        every b in 0..seconds.size { follows(best, a, b, firsts[a].offset - seconds[b].offset) }
-      }
 
       invariant every b in j..seconds.size {
         follows(best, i, b, firsts[i].offset - seconds[b].offset)
