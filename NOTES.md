@@ -8,6 +8,16 @@
   sheet a fresh set of attempts, so that an outage doesn't spoil the folder.
 - **What if a road reaches an edge and the neighbor has nothing to meet it?** The edge still counts as
   stitched and blocks nothing. The loose end is left where it was drawn, and is reported.
+- **Can the service's clock be trusted to within 2 s?** It's taken to be. If it's further behind, the service is still
+  drawing a timed-out sheet when the next one starts, and the limit is exceeded with no warning. Sending the time
+  that's left, beside the deadline, would guard against that, but changes the service's API.
+- **After a stop, should one render in doubt hold up all the others?** It does: the next run starts no render until
+  every saved deadline has passed, which can take the whole `--timeout`. It could instead hold back one worker for each.
+- **Is a sheet whose saved file is damaged a failed sheet?** It's taken not to be. The run stops with code 3 and names
+  the file, so unrelated exports wait until the operator deals with it. It could instead block only that sheet's work.
+- **Should a road that crosses exactly at a sheet's corner be joined?** It isn't, since two edges could pull its end in
+  different directions. One that ends in the corner on one sheet and 3 units along on the next keeps that gap, and only
+  the second end is reported.
 
 ## Rules that must always hold
 1. The service is never drawing more of my sheets than my worker limit, even during retries or just

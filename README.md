@@ -64,7 +64,8 @@ is only called for a sheet that the scheduler handed out, once in an attempt, an
 that times out or loses its connection keeps its worker and its saved deadline until a sleep that's set for 2 s after
 that deadline has ended. A new run pauses its renders for the same time, for every deadline that it finds saved,
 or for that render's whole timeout and 2 s if the clock has been set back to before its start. Once a render is known
-to be over, its saved deadline is removed, unless the run is killed first or the removal itself fails.
+to be over, its saved deadline is removed, unless the run is killed first or the removal fails. A power cut can bring
+it back, and the next run then waits longer than it had to.
 
 **Only tested:** that the service itself never has more renders than the limit, with its clock 2 s behind and across
 kills and power cuts. That takes in the sleep itself, the time that a worker tells the scheduler, the deadline that's
