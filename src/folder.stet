@@ -147,6 +147,7 @@ pub fn Folder.load_lease(self, sheet: Str) -> Lease? {
 // If a power cut brings the lease back, the next run only waits longer than it had to.
 pub fn Folder.remove_lease(self, sheet: Str) {
   claim before io.remove(removed, _) { removed == @lease_file(sheet) }
+  claim if succeeds { io.remove returned _ }
 
   io.remove(@lease_file(sheet), durable: false)
 }

@@ -129,7 +129,6 @@ fn best_pairings(firsts: [Crossing], seconds: [Crossing]) -> List<List<Pairing>>
 
     for j in reverse 0..seconds.size {
       invariant has_shape(best, firsts.size, seconds.size)
-
       invariant every b in j..seconds.size {
         follows(best, i, b, firsts[i].offset - seconds[b].offset)
       }

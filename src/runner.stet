@@ -97,6 +97,7 @@ fn Run.attempt(self, render: Render) {
 
   // A render that's known to be over isn't left to hold up the next run, whatever fails after it.
   claim not is_known_to_be_over() or Folder.remove_lease called
+  claim before Progress.end_render(_, _) { Folder.remove_lease returned _ }
 
   // A render can't be called off, so a run that's stopping may as well wait for it and keep it.
   outcome = tasks.uncanceled(forever, () => @draw_and_save(render))
